@@ -1,0 +1,20 @@
+# Notes
+
+## Open questions about the spec
+- **Is a blank box a zero?** The spec doesn't say. A blank may be a count that was never copied, so
+  the sheet is held back, unless the protocol gives that field a default, such as `= 0`.
+- **What if the same paper sheet is submitted twice?** The spec gives sheets no identity, so each
+  submission counts as a sheet of its own. A corrected copy of a held-back sheet is aggregated, and
+  the faulty copy stays on the list.
+- **What is a season?** The spec doesn't define one, so it's a name that the caller gives.
+
+## Rules that must always hold
+1. A sheet with any count over its declared maximum adds nothing to any total. It's never cut down
+   to fit.
+2. Every sheet that I submit is either aggregated or held back, and never both.
+3. Every held-back sheet is listed with each field and limit that it broke.
+4. A sheet with nothing wrong is added in full to its own site and season, and to no other.
+5. The limit that's enforced is the one that my sheet's type declares.
+6. A richness curve never decreases, gives 1 at one individual when any were caught, and equals the
+   observed species count at the full total.
+7. Each point of a curve is the expected number of species in a random subsample of that size.
