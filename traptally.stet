@@ -1,3 +1,8 @@
 // Aggregates insect trap sheets by site and season, and computes rarefied richness curves.
 
 pub module
+
+import ./protocol
+
+pub trait Sheet = protocol.Sheet
+pub type Field = protocol.Field

@@ -1,0 +1,130 @@
+// Reads a protocol's count fields, and the limits that they declare, from its sheet type.
+import type_parts { End, Range, Refused, Rule }
+
+// One species' box on a sheet. Both limits are inclusive. If there's a `default`, the box may be
+// left blank, and then stands for that count.
+pub data Field { name: Text, minimum: Size, maximum: Int, default: Int? = none }
+
+// A record whose fields are all counts, apart from any that its line skips.
+//
+// No sheet is ever built. But without `builds`, the fields' defaults and the record's claims would
+// be hidden, and a maximum that's written as a claim would be missed in silence.
+pub trait Sheet reads, builds {
+  internal declared_fields() -> List<Field> fails Refused uses nothing
+}
+
+// A type that a count field can have: an integer type, with any number of `where`s on top.
+pub trait Count reads {
+  internal declared_limits() -> Limits fails Refused uses nothing
+  internal as_int(self) -> Int uses nothing
+
+  else "A sheet's fields are counts. To leave one out, name it after `skip` in the sheet's line."
+}
+
+// A constant is worked out during the build, so that's when a faulty sheet type is refused.
+pub const fields_of<S: Sheet>: List<Field> = S.declared_fields()
+
+every record of Count is Sheet {
+  fn declared_fields() -> List<Field> fails Refused {
+    sheet = Self.facts.name
+    ranges = Self.facts.rules.map(rule => range_of(rule, sheet))
+    var fields = List<Field>()
+    for part<F> in Self {
+      var limits = F.declared_limits()
+      for range in ranges {
+        if range.part == part.name { limits.narrow_to(range) }
+      }
+
+      maximum = limits.maximum else fail Refused {
+        message: "{sheet}.{part.name} doesn't declare the most that its box can hold.",
+        at: part.place,
+      }
+
+      default = part.default().map(count => count.as_int())
+      fields.push(Field { name: part.name, minimum: limits.minimum, maximum, default })
+    }
+
+    fields
+  }
+}
+
+// No count is negative, whatever its type allows.
+type Limits { minimum: Size = 0, maximum: Int? = none }
+
+fn Limits.narrow_to(edit self, range: Range) {
+  if range.low is some(low) { @minimum = max(@minimum, inclusive(low, 1)) }
+  if range.high is some(high) {
+    maximum = inclusive(high, -1)
+    @maximum = min(@maximum else maximum, maximum)
+  }
+}
+
+// Returns the last whole number that's inside a range at this end.
+fn inclusive(end: End, inward: Int) -> Int {
+  whole = end.whole else fail Refused { message: "The limit {end.words} doesn't fit in an Int." }
+  if end.is_open { whole + inward } else { whole }
+}
+
+// A condition that isn't a plain range could hide a maximum, so it's refused and not ignored.
+fn range_of(rule: Rule, type_name: Str) -> Range {
+  rule.range else fail Refused {
+    message: "No limit can be read from `{rule.source}` on {type_name}. Write each limit as a "
+      + "`where` condition of its own that compares one count with constants, as in `it <= 99`.",
+  }
+}
+
+every wrapper of Count is Count {
+  fn declared_limits() -> Limits fails Refused {
+    var limits = Limits {}
+    for _<F> in Self { limits = F.declared_limits() }
+    for rule in Self.facts.rules { limits.narrow_to(range_of(rule, Self.facts.name)) }
+    limits
+  }
+
+  fn as_int(self) -> Int {
+    var count = 0
+    for part in Self { count = self[part].as_int() }
+    count
+  }
+}
+
+// A narrow integer type is a maximum in itself. Int and u64 say nothing about the size of a box.
+Int is Count {
+  fn declared_limits() -> Limits { Limits { maximum: none } }
+  fn as_int(self) -> Int { Int(self) }
+}
+
+u64 is Count {
+  fn declared_limits() -> Limits { Limits { maximum: none } }
+  fn as_int(self) -> Int { Int(self) }
+}
+
+u8 is Count {
+  fn declared_limits() -> Limits { Limits { maximum: 255 } }
+  fn as_int(self) -> Int { Int(self) }
+}
+
+u16 is Count {
+  fn declared_limits() -> Limits { Limits { maximum: 65_535 } }
+  fn as_int(self) -> Int { Int(self) }
+}
+
+u32 is Count {
+  fn declared_limits() -> Limits { Limits { maximum: 4_294_967_295 } }
+  fn as_int(self) -> Int { Int(self) }
+}
+
+i8 is Count {
+  fn declared_limits() -> Limits { Limits { maximum: 127 } }
+  fn as_int(self) -> Int { Int(self) }
+}
+
+i16 is Count {
+  fn declared_limits() -> Limits { Limits { maximum: 32_767 } }
+  fn as_int(self) -> Int { Int(self) }
+}
+
+i32 is Count {
+  fn declared_limits() -> Limits { Limits { maximum: 2_147_483_647 } }
+  fn as_int(self) -> Int { Int(self) }
+}

@@ -1,0 +1,71 @@
+const tray_size = 40
+
+type TwoDigits = Int where 0 <= it <= 99
+type Tray = TwoDigits where it < tray_size
+type Loose = Tray where it <= 500
+type Marked = distinct u16 where 0 < it <= 12
+
+fn limits_of<S: Sheet>() -> List<(Text, Int, Int)> {
+  fields_of<S>.map(field => (field.name, field.minimum, field.maximum))
+}
+
+fn refusal_of<S: Sheet>() -> Text {
+  _ = S.declared_fields() catch refused { return refused.message }
+  "accepted"
+}
+
+data Refined { plain: TwoDigits, tray: Tray, loose: Loose, marked: Marked }
+
+test "a field has the tightest limits of its type and the types beneath that" {
+  expect limits_of<Refined>()
+    == [("plain", 0, 99), ("tray", 0, 39), ("loose", 0, 39), ("marked", 1, 12)]
+}
+
+data OnRecord { ants: Int, bees: TwoDigits, flies: TwoDigits, moths: u64 }
+  where -5 <= ants <= 300, bees < 20, 2 <= flies <= 1000, moths <= 7
+
+test "a limit on the record applies to the field that it names" {
+  expect limits_of<OnRecord>()
+    == [("ants", 0, 300), ("bees", 0, 19), ("flies", 2, 99), ("moths", 0, 7)]
+}
+
+data Narrow { a: u8, b: u16, c: u32, d: i8, e: i16, f: i32 }
+
+test "a narrow integer type is its own maximum" {
+  expect fields_of<Narrow>.map(field => field.maximum)
+    == [(1 << 8) - 1, (1 << 16) - 1, (1 << 32) - 1, (1 << 7) - 1, (1 << 15) - 1, (1 << 31) - 1]
+}
+
+data Defaults { needed: TwoDigits, rare: TwoDigits = 0, marked: Marked = 3 }
+
+test "a field's default is kept" {
+  expect fields_of<Defaults>.map(field => field.default) == [none, some(0), some(3)]
+}
+
+type Headed { trap: Text = "", week: Int = 1, ants: TwoDigits } where 1 <= week <= 53
+Headed is Sheet { skip trap, week }
+
+test "a skipped field isn't a species" { expect limits_of<Headed>() == [("ants", 0, 99)] }
+
+data NoMaximum { ants: TwoDigits, bees: Int } where bees >= 0
+data Wide { ants: u64 }
+
+test "a count with no maximum is refused" {
+  expect refusal_of<NoMaximum>() == "NoMaximum.bees doesn't declare the most that its box can hold."
+  expect refusal_of<Wide>() == "Wide.ants doesn't declare the most that its box can hold."
+}
+
+type Even = TwoDigits where it % 2 == 0
+data Paired { ants: Even }
+data Joined { ants: u8, bees: u8 } where ants <= 5 and bees <= 9
+
+type Claimed { ants: u8 }
+  claim @ants <= 8
+
+Claimed is Sheet
+
+test "a condition that isn't a plain range is refused" {
+  expect refusal_of<Paired>().starts_with("No limit can be read from `it % 2 == 0` on Even.")
+  expect refusal_of<Joined>().starts_with("No limit can be read from `ants <= 5 and bees <= 9`")
+  expect refusal_of<Claimed>().starts_with("No limit can be read from `@ants <= 8` on Claimed.")
+}
