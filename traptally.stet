@@ -3,6 +3,8 @@
 pub module
 
 import ./protocol
+import ./screening
 
 pub trait Sheet = protocol.Sheet
 pub type Field = protocol.Field
+pub type Problem = screening.Problem

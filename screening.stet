@@ -1,0 +1,89 @@
+// Decides what's wrong with a sheet's counts, given its protocol's fields.
+import ./protocol { Field }
+
+// A reason to hold a sheet back.
+pub type Problem =
+  | over_maximum(field: Text, count: Int, maximum: Int)
+  | under_minimum(field: Text, count: Int, minimum: Int)
+  | blank(field: Text)
+  | unknown_field(field: Text)
+
+Problem is Shown {
+  fn text(self) -> Text {
+    match self {
+      :over_maximum(field, count, maximum) => "{field} is {count}, over its maximum of {maximum}"
+      :under_minimum(field, count, minimum) => "{field} is {count}, under its minimum of {minimum}"
+      :blank(field) => "{field} is blank"
+      :unknown_field(field) => "{field} isn't a field of this protocol"
+    }
+  }
+}
+
+// Lists every problem, so that a sheet only has to be corrected once. The protocol's fields come
+// first, in their order.
+pub fn problems_with(fields: [Field], counts: Map<Text, Int>) -> List<Problem> {
+  claim result.is_empty() == is_sound(fields, counts)
+  claim every problem in result { is_true_of(problem, fields, counts) }
+
+  // Each count that's out of range is listed, with its field and the limit that it broke.
+  claim every field in fields {
+    if counts.get(field.name) is some(count) and count > field.maximum {
+      result.has(:over_maximum(field.name, count, field.maximum))
+    }
+  }
+
+  claim every field in fields {
+    if counts.get(field.name) is some(count) and count < field.minimum and count <= field.maximum {
+      result.has(:under_minimum(field.name, count, field.minimum))
+    }
+  }
+
+  var problems = fields.filter_map(field => problem_in(field, counts))
+  for name, _ in counts {
+    if not fields.any(field => field.name == name) { problems.push(:unknown_field(name)) }
+  }
+
+  problems
+}
+
+fn problem_in(field: Field, counts: Map<Text, Int>) -> Problem? {
+  count = count_in(field, counts) else return :blank(field.name)
+  if count > field.maximum { return :over_maximum(field.name, count, field.maximum) }
+  if count < field.minimum { return :under_minimum(field.name, count, field.minimum) }
+  none
+}
+
+// Returns what's written in a field's box, or its default if the box is blank.
+pub fn count_in(field: Field, counts: Map<Text, Int>) -> Int? {
+  counts.get(field.name) else field.default
+}
+
+// The claims are written in terms of these definitions.
+
+pub spec fn written(field: Field, counts: Map<Text, Int>) -> Int? {
+  if counts.has(field.name) { counts[field.name] } else { field.default }
+}
+
+// Every box has a count within its limits, and nothing is written outside the boxes.
+pub spec fn is_sound(fields: [Field], counts: Map<Text, Int>) -> Bool {
+  (every field in fields {
+    written(field, counts) is some(count) and field.minimum <= count <= field.maximum
+  })
+    and every name, _ in counts {
+      any field in fields { field.name == name }
+    }
+}
+
+// Whether a sheet really has this problem.
+pub spec fn is_true_of(problem: Problem, fields: [Field], counts: Map<Text, Int>) -> Bool {
+  match problem {
+    :over_maximum(name, count, maximum) => count > maximum and any field in fields {
+      field.name == name and field.maximum == maximum and written(field, counts) == count
+    }
+    :under_minimum(name, count, minimum) => count < minimum and any field in fields {
+      field.name == name and field.minimum == minimum and written(field, counts) == count
+    }
+    :blank(name) => any field in fields { field.name == name and written(field, counts) is none }
+    :unknown_field(name) => counts.has(name) and every field in fields { field.name != name }
+  }
+}
