@@ -3,7 +3,7 @@ import type_parts { End, Range, Refused, Rule }
 
 // One species' box on a sheet. Both limits are inclusive. If there's a `default`, the box may be
 // left blank, and then stands for that count.
-pub data Field { name: Text, minimum: Size, maximum: Int, default: Int? = none }
+pub data Field { name: Text, minimum: Int, maximum: Int, default: Int? = none } where minimum >= 0
 
 // A record whose fields are all counts, apart from any that its line skips.
 //
@@ -49,7 +49,7 @@ every record of Count is Sheet {
 }
 
 // No count is negative, whatever its type allows.
-type Limits { minimum: Size = 0, maximum: Int? = none }
+type Limits { minimum: Int = 0, maximum: Int? = none } where minimum >= 0
 
 fn Limits.narrow_to(edit self, range: Range) {
   if range.low is some(low) { @minimum = max(@minimum, inclusive(low, 1)) }

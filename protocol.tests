@@ -36,6 +36,12 @@ test "a narrow integer type is its own maximum" {
     == [(1 << 8) - 1, (1 << 16) - 1, (1 << 32) - 1, (1 << 7) - 1, (1 << 15) - 1, (1 << 31) - 1]
 }
 
+data Vast { ants: Int } where 1 << 60 <= ants <= 1 << 62
+
+test "a limit can be as large as an Int" {
+  expect limits_of<Vast>() == [("ants", 1 << 60, 1 << 62)]
+}
+
 data Defaults { needed: TwoDigits, rare: TwoDigits = 0, marked: Marked = 3 }
 
 test "a field's default is kept" {
