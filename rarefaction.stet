@@ -1,0 +1,111 @@
+// Computes how many species to expect in a random subsample, drawn without replacement (Hurlbert,
+// 1971). That's the sum, over the species, of the chance that the subsample has each one.
+//
+// The chances are integers and not floats, so that a curve's ends are exact and rounding can't make
+// it dip. Certainty is `total * resolution`. The first draw divides by the total, so it's exact.
+// Each later draw loses less than one unit, and there are at most `total` draws, so a chance is
+// never off by more than 1 / resolution.
+
+const resolution = 1_000_000_000_000
+
+// With this many individuals, certainty times the total still fits in an i128.
+pub const max_individuals = 1_000_000_000_000
+
+// An expected number of species.
+pub type Richness = Decimal(6)
+
+const units_per_species = 1_000_000
+
+// Returns the expected number of species among 0, 1, 2 and so on up to all of the individuals.
+// `counts` has the number that were caught of each species.
+pub fn curve(counts: [Int]) -> List<Richness> {
+  proved require is_catch(counts)
+  claim result.size == counts.sum() + 1
+  claim every n, point in result { point.units == richness_units(counts, n) }
+
+  total = counts.sum()
+  var missed = List.filled(counts.size, certainty(total))
+  var points: List<Richness> = [richness(missed, total)]
+  for drawn in 0..total {
+    invariant are_chances(missed, counts, drawn) and points.size == drawn + 1
+    invariant every n, point in points { point.units == richness_units(counts, n) }
+
+    draw_one(edit missed, counts, total, drawn)
+    points.push(richness(missed, total))
+  }
+
+  points
+}
+
+// Returns one point of the curve, without keeping those before it.
+pub fn expected_species(counts: [Int], n: Int) -> Richness {
+  proved require is_catch(counts), 0 <= n <= counts.sum()
+  claim result.units == richness_units(counts, n)
+
+  total = counts.sum()
+  var missed = List.filled(counts.size, certainty(total))
+  for drawn in 0..n {
+    invariant are_chances(missed, counts, drawn)
+
+    draw_one(edit missed, counts, total, drawn)
+  }
+
+  richness(missed, total)
+}
+
+fn certainty(total: Int) -> i128 { i128(total) * resolution }
+
+// `missed` has each species' chance of being absent from `drawn` individuals. This draws one more.
+fn draw_one(edit missed: List<i128>, counts: [Int], total: Int, drawn: Int) {
+  proved require is_catch(counts), total == counts.sum(), 0 <= drawn < total
+  proved require are_chances(missed, counts, drawn)
+  claim are_chances(missed, counts, drawn + 1)
+
+  left = total - drawn
+  for at, count in counts {
+    invariant missed.size == counts.size
+    invariant every i, chance in missed {
+      chance == missed_chance(total, counts[i], if i < at { drawn + 1 } else { drawn })
+    }
+
+    // The division is slow, and changes nothing for a species that's absent or surely found.
+    if count > 0 and missed[at] > 0 { missed[at] = missed[at] * max(left - count, 0) / left }
+  }
+}
+
+// Adds up the chances of finding each species, to the nearest millionth.
+fn richness(missed: [i128], total: Int) -> Richness {
+  if total == 0 { return 0 }
+  found = missed.sum(chance => certainty(total) - chance)
+  unit = certainty(total) / units_per_species
+  Richness.units(Int((found + unit / 2) / unit))
+}
+
+// The claims are written in terms of these definitions.
+
+pub spec fn is_catch(counts: [Int]) -> Bool {
+  (every count in counts { count >= 0 }) and counts.sum() <= max_individuals
+}
+
+spec fn are_chances(missed: [i128], counts: [Int], n: Int) -> Bool {
+  missed.size == counts.size
+    and every i, chance in missed { chance == missed_chance(counts.sum(), counts[i], n) }
+}
+
+pub spec fn missed_chance(total: Int, count: Int, n: Int) -> Int {
+  claim if total >= 0 and count >= 0 { 0 <= result <= total * resolution }
+
+  if n <= 0 or n > total { return total * resolution }
+  missed_chance(total, count, n - 1) * max(total - n + 1 - count, 0) / (total - n + 1)
+}
+
+pub spec fn found_chance(total: Int, count: Int, n: Int) -> Int {
+  total * resolution - missed_chance(total, count, n)
+}
+
+pub spec fn richness_units(counts: [Int], n: Int) -> Int {
+  total = counts.sum()
+  if total <= 0 { return 0 }
+  found = counts.sum(count => found_chance(total, count, n))
+  (found + total * 500_000) / (total * 1_000_000)
+}
