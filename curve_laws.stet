@@ -48,3 +48,102 @@ proof fn found_at_end(counts: [Int], total: Int) {
 proof fn absent_is_never_found(total: Int, n: Int) {
   claim missed_chance(total, 0, n) == total * 1_000_000_000_000
 }
+
+// The number of ways to draw n individuals, one after another, from a pool.
+spec fn ways(pool: Int, n: Int) -> Int {
+  claim result >= 0
+  claim if n <= pool { result > 0 }
+
+  if n <= 0 { 1 } else { ways(pool, n - 1) * max(pool - n + 1, 0) }
+}
+
+// The number of ways that draw at least one of a species.
+spec fn ways_with(total: Int, count: Int, n: Int) -> Int { ways(total, n) - ways(total - count, n) }
+
+// Hurlbert's expectation is exactly `found / all`. This says that `units` millionths of a species
+// are within one millionth of it.
+pub spec fn is_expected_richness(units: Int, counts: [Int], n: Int) -> Bool {
+  total = counts.sum()
+  all = ways(total, n)
+  found = counts.sum(count => ways_with(total, count, n))
+  (units - 1) * all <= found * 1_000_000 <= (units + 1) * all
+}
+
+// The species' rounding errors add up, so this bound needs a limit on their number.
+pub proof fn is_accurate(counts: [Int], n: Int) {
+  require is_catch(counts), counts.size <= 500_000, 0 <= n <= counts.sum()
+  claim is_expected_richness(richness_units(counts, n), counts, n)
+
+  total = counts.sum()
+  if total > 0 {
+    sum_is_close(counts, total, n)
+    rounding_is_close(
+      counts.sum(count => found_chance(total, count, n)),
+      counts.sum(count => ways_with(total, count, n)),
+      ways(total, n),
+      total,
+      counts.size * n,
+      richness_units(counts, n),
+    )
+  }
+}
+
+proof fn rounding_is_close(found: Int, exact: Int, all: Int, total: Int, error: Int, units: Int) {
+  require all > 0, total > 0, found >= 0, 0 <= error <= total * 500_000
+  require (found - error) * all <= total * 1_000_000_000_000 * exact <= found * all
+  require units == (found + total * 500_000) / (total * 1_000_000)
+  claim (units - 1) * all <= exact * 1_000_000 <= (units + 1) * all
+
+  unit = total * 1_000_000
+  prove (units - 1) * unit <= found - error and found <= (units + 1) * unit
+  prove (units - 1) * unit * all <= (found - error) * all
+  prove found * all <= (units + 1) * unit * all
+}
+
+proof fn sum_is_close(counts: [Int], total: Int, n: Int) {
+  require (every count in counts { 0 <= count <= total }), 0 <= n <= total
+
+  spec found = counts.sum(count => found_chance(total, count, n))
+  spec exact = total * 1_000_000_000_000 * counts.sum(count => ways_with(total, count, n))
+  claim found >= 0
+  claim (found - counts.size * n) * ways(total, n) <= exact <= found * ways(total, n)
+
+  if counts.last() is some(last) {
+    sum_is_close(counts[..counts.size - 1], total, n)
+    chance_is_close(total, last, n)
+  }
+}
+
+// Each draw rounds a chance down by less than one unit.
+proof fn chance_is_close(total: Int, count: Int, n: Int) {
+  require 0 <= count <= total, 0 <= n <= total
+
+  spec missed = missed_chance(total, count, n)
+  spec exact = total * 1_000_000_000_000 * ways(total - count, n)
+  claim missed * ways(total, n) <= exact <= (missed + n) * ways(total, n)
+
+  if n > 0 {
+    chance_is_close(total, count, n - 1)
+    draw_is_close(
+      missed_chance(total, count, n - 1),
+      total * 1_000_000_000_000 * ways(total - count, n - 1),
+      ways(total, n - 1),
+      n - 1,
+      max(total - n + 1 - count, 0),
+      total - n + 1,
+    )
+  }
+}
+
+proof fn draw_is_close(missed: Int, exact: Int, all: Int, error: Int, others: Int, left: Int) {
+  require missed >= 0, all > 0, error >= 0, 0 <= others <= left, left > 0
+  require missed * all <= exact <= (missed + error) * all
+
+  spec next = missed * others / left
+  claim next * (all * left) <= exact * others <= (next + error + 1) * (all * left)
+
+  prove next * left <= missed * others
+  prove (missed + error) * others <= (next + error + 1) * left
+  prove next * left * all <= missed * others * all
+  prove (missed + error) * others * all <= (next + error + 1) * left * all
+}
