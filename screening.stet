@@ -7,6 +7,7 @@ pub type Problem =
   | under_minimum(field: Text, count: Int, minimum: Int)
   | blank(field: Text)
   | unknown_field(field: Text)
+  | too_many_individuals(limit: Int)
 
 Problem is Shown {
   fn text(self) -> Text {
@@ -15,6 +16,7 @@ Problem is Shown {
       :under_minimum(field, count, minimum) => "{field} is {count}, under its minimum of {minimum}"
       :blank(field) => "{field} is blank"
       :unknown_field(field) => "{field} isn't a field of this protocol"
+      :too_many_individuals(limit) => "its site and season would have over {limit} individuals"
     }
   }
 }
@@ -24,19 +26,7 @@ Problem is Shown {
 pub fn problems_with(fields: [Field], counts: Map<Text, Int>) -> List<Problem> {
   claim result.is_empty() == is_sound(fields, counts)
   claim every problem in result { is_true_of(problem, fields, counts) }
-
-  // Each count that's out of range is listed, with its field and the limit that it broke.
-  claim every field in fields {
-    if counts.get(field.name) is some(count) and count > field.maximum {
-      result.has(:over_maximum(field.name, count, field.maximum))
-    }
-  }
-
-  claim every field in fields {
-    if counts.get(field.name) is some(count) and count < field.minimum and count <= field.maximum {
-      result.has(:under_minimum(field.name, count, field.minimum))
-    }
-  }
+  claim lists_broken_limits(result, fields, counts)
 
   var problems = fields.filter_map(field => problem_in(field, counts))
   for name, _ in counts {
@@ -85,5 +75,23 @@ pub spec fn is_true_of(problem: Problem, fields: [Field], counts: Map<Text, Int>
     }
     :blank(name) => any field in fields { field.name == name and written(field, counts) is none }
     :unknown_field(name) => counts.has(name) and every field in fields { field.name != name }
+    :too_many_individuals(_) => false  // The sheet alone can't show this.
+  }
+}
+
+// Each count that's out of range is listed, with its field and the limit that it broke.
+pub spec fn lists_broken_limits(
+  problems: [Problem],
+  fields: [Field],
+  counts: Map<Text, Int>,
+) -> Bool {
+  every field in fields {
+    match written(field, counts) {
+      some(count) if count > field.maximum =>
+        problems.has(:over_maximum(field.name, count, field.maximum))
+      some(count) if count < field.minimum =>
+        problems.has(:under_minimum(field.name, count, field.minimum))
+      else => true
+    }
   }
 }

@@ -4,9 +4,18 @@ pub module
 
 import ./protocol
 import ./rarefaction
+import ./sample
 import ./screening
+import ./survey
 
 pub trait Sheet = protocol.Sheet
 pub type Field = protocol.Field
+
+pub type Survey = survey.Survey
+pub type Transcript = survey.Transcript
+pub type Outcome = survey.Outcome
+pub type HeldBack = survey.HeldBack
 pub type Problem = screening.Problem
+
+pub type Sample = sample.Sample
 pub type Richness = rarefaction.Richness

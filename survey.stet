@@ -1,0 +1,138 @@
+// Takes in one protocol's sheets, and either aggregates each one or holds it back.
+import ./protocol { Field, Sheet, fields_of }
+import ./rarefaction { max_individuals }
+import ./sample { Sample }
+import ./screening {
+  Problem, count_in, is_sound, is_true_of, lists_broken_limits, problems_with, written,
+}
+
+// A sheet as it was copied, with its counts by field name. It isn't a value of the protocol's sheet
+// type, because that type can't hold a count that's too large. The label is only for people.
+pub data Transcript { label: Text, site: Text, season: Text, counts: Map<Text, Int> }
+
+// Sheets are numbered from 0, in the order that they're submitted.
+pub data HeldBack { number: Int, sheet: Transcript, problems: List<Problem> }
+
+pub type Outcome = aggregated | held_back
+
+// A sample's key is its site and its season.
+pub type Survey {
+  pub readonly fields: List<Field>,
+  pub readonly samples: Map<(Text, Text), Sample>,
+  pub readonly held_back: List<HeldBack>,
+  pub readonly submitted: Int,
+}
+  claim @submitted >= 0
+  claim every _, sample in @samples { sample.species == @fields.map(field => field.name) }
+
+  // Every submitted sheet is in exactly one place: held back, or in one sample.
+  claim every number: Int {
+    @held_back.count(held => held.number == number)
+        + @samples.values().sum(sample => sample.sheets.count_of(number))
+      == if 0 <= number < @submitted { 1 } else { 0 }
+  }
+
+// Starts an empty survey for the protocol whose sheet type is S.
+pub fn Survey.of<S: Sheet>() -> Survey { Survey.with_fields(fields_of<S>) }
+
+internal fn Survey.with_fields(take fields: List<Field>) -> Survey {
+  claim result.fields == old fields
+  claim result.submitted == 0 and result.samples.is_empty() and result.held_back.is_empty()
+
+  Survey { fields, samples: Map(), held_back: [], submitted: 0 }
+}
+
+// Returns none if no sheet from that site and season has been aggregated.
+pub fn Survey.sample(self, site: Str, season: Str) -> read Sample? { @samples.get((site, season)) }
+
+// Adds all of a sheet's counts to its site and season, or else adds none and holds it back.
+pub fn Survey.submit(edit self, take sheet: Transcript) -> Outcome {
+  spec place = (old sheet.site, old sheet.season)
+  spec before = (old @samples).get(place)
+
+  claim @fields == old @fields and @submitted == old @submitted + 1
+  claim (result == :aggregated)
+    == (is_sound(@fields, old sheet.counts) and has_room(before, @fields, old sheet.counts))
+
+  // A count over its maximum never reaches a total, in whole or in part.
+  claim every field in @fields {
+    if (old sheet.counts).get(field.name) is some(count) and count > field.maximum {
+      identical(@samples, old @samples)
+    }
+  }
+
+  claim if result == :held_back {
+    identical(@samples, old @samples)
+      and @held_back.last() is some(held)
+      and identical(@held_back, old @held_back + [held])
+      and held.number == old @submitted
+      and identical(held.sheet, old sheet)
+      and is_explained(held, @fields)
+  }
+
+  claim if result == :aggregated {
+    identical(@held_back, old @held_back)
+      and @samples.get(place) is some(after)
+      and is_added(before, after, old @submitted, @fields, old sheet.counts)
+  }
+
+  claim every other: (Text, Text) {
+    other == place or identical(@samples.get(other), (old @samples).get(other))
+  }
+
+  number = @submitted
+  var problems = problems_with(@fields, sheet.counts)
+  if problems.is_empty() {
+    counts = @fields.map(field => count_in(field, sheet.counts) else panic("no box is blank"))
+    key = (sheet.site, sheet.season)
+    so_far = @samples.get(key)?.individuals() else 0
+    if counts.sum(count => i128(count)) + so_far <= max_individuals {
+      edit sample =
+        @samples.get_or_insert_by(key, () => Sample.empty(@fields.map(field => field.name)))
+      sample.add(number, counts)
+      @submitted += 1
+      return :aggregated
+    }
+
+    problems.push(:too_many_individuals(max_individuals))
+  }
+
+  @held_back.push(HeldBack { number, sheet, problems })
+  @submitted += 1
+  :held_back
+}
+
+// The claims are written in terms of these definitions.
+
+spec fn has_room(sample: Sample?, fields: [Field], counts: Map<Text, Int>) -> Bool {
+  so_far = if sample is some(found) { found.totals.sum() } else { 0 }
+  so_far + fields.sum(field => written(field, counts) else 0) <= 1_000_000_000_000
+}
+
+spec fn is_added(
+  before: Sample?,
+  after: Sample,
+  number: Int,
+  fields: [Field],
+  counts: Map<Text, Int>,
+) -> Bool {
+  after.sheets == (if before is some(found) { found.sheets + [number] } else { [number] })
+    and every at, field in fields {
+      so_far = if before is some(found) { found.totals.get(at) else 0 } else { 0 }
+      written(field, counts) is some(count)
+        and after.totals.get(at) is some(total)
+        and total == so_far + count
+    }
+}
+
+// Every limit that the sheet broke is listed, and so is nothing that it didn't do.
+spec fn is_explained(held: HeldBack, fields: [Field]) -> Bool {
+  counts = held.sheet.counts
+  if is_sound(fields, counts) {
+    return held.problems == [:too_many_individuals(max_individuals)]
+  }
+
+  not held.problems.is_empty()
+    and (every problem in held.problems { is_true_of(problem, fields, counts) })
+    and lists_broken_limits(held.problems, fields, counts)
+}

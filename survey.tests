@@ -1,0 +1,93 @@
+type Digit = Int where 0 <= it <= 9
+
+data Pitfall { ants: Int, bees: Digit, moths: Digit = 0 } where 0 <= ants <= 99
+
+fn sheet(site: Str, season: Str, counts: [(Text, Int)]) -> Transcript {
+  Transcript { label: "trap 1", site, season, counts: Map.of_pairs(counts) }
+}
+
+fn Survey.totals(self, site: Str, season: Str) -> List<Int>? { @sample(site, season)?.totals }
+
+test "sheets are added up by site and season" {
+  var survey = Survey.of<Pitfall>()
+  expect survey.submit(sheet("fen", "spring", [("ants", 99), ("bees", 1)])) == :aggregated
+  expect survey.submit(sheet("fen", "summer", [("ants", 5), ("bees", 0)])) == :aggregated
+  expect survey.submit(sheet("wood", "spring", [("moths", 2), ("bees", 3), ("ants", 4)]))
+    == :aggregated
+  expect survey.submit(sheet("fen", "spring", [("ants", 99), ("bees", 2)])) == :aggregated
+
+  expect survey.samples.keys() == [("fen", "spring"), ("fen", "summer"), ("wood", "spring")]
+  expect survey.totals("fen", "summer") == [5, 0, 0]
+    and survey.totals("wood", "spring") == [4, 3, 2]
+
+  // A total may pass the maximum, which only limits one sheet.
+  fen = survey.sample("fen", "spring") else panic("two sheets came from there")
+  expect fen.sheets == [0, 3] and fen.individuals() == 201 and fen.observed_species() == 2
+  expect fen.total_of("ants") == 198
+    and fen.total_of("moths") == 0
+    and fen.total_of("wasps") is none
+}
+
+test "an overflowing sheet adds nothing, not even its good counts" {
+  var survey = Survey.of<Pitfall>()
+  slip = sheet("fen", "spring", [("ants", 100), ("bees", 1), ("moths", 44)])
+  expect survey.submit(slip) == :held_back and survey.samples.is_empty()
+  expect survey.submit(sheet("fen", "spring", [("ants", 10), ("bees", 1)])) == :aggregated
+  expect survey.submit(slip) == :held_back and survey.totals("fen", "spring") == [10, 1, 0]
+
+  problems: List<Problem> = [:over_maximum("ants", 100, 99), :over_maximum("moths", 44, 9)]
+  expect survey.held_back == [
+    HeldBack { number: 0, sheet: slip, problems },
+    HeldBack { number: 2, sheet: slip, problems },
+  ]
+}
+
+data Vast { ants: Int, bees: Int } where ants < 1 << 62, bees <= 9_223_372_036_854_775_807
+
+test "a sheet that would overfill its sample is held back" {
+  var survey = Survey.of<Vast>()
+  expect survey.submit(sheet("fen", "spring", [("ants", 9), ("bees", Int.max_value())]))
+    == :held_back
+  expect survey.submit(sheet("fen", "spring", [("ants", 999_999_999_999), ("bees", 1)]))
+    == :aggregated
+  expect survey.submit(sheet("fen", "spring", [("ants", 0), ("bees", 1)])) == :held_back
+  expect survey.submit(sheet("wood", "spring", [("ants", 0), ("bees", 1)])) == :aggregated
+
+  expect survey.totals("fen", "spring") == [999_999_999_999, 1]
+  expect "{survey.held_back[1].problems[0]}"
+    == "its site and season would have over 1000000000000 individuals"
+}
+
+type Site = fen | wood
+type Season = spring | summer
+type Ants = Int where -1 <= it <= 101
+type Bees = Int where -1 <= it <= 11
+data Visit { site: Site, season: Season, ants: Ants, bees: Bees }
+
+fn Visit.is_good(self) -> Bool { 0 <= @ants <= 99 and 0 <= @bees <= 9 }
+
+test "a survey agrees with filtering and summing a list" (visits: List<Visit>) {
+  var survey = Survey.of<Pitfall>()
+  for visit in visits {
+    counts =
+      [("ants", Int(visit.ants)), ("bees", Int(visit.bees))].map(((name, n)) => (Text(name), n))
+    outcome = survey.submit(sheet(visit.site.name, visit.season.name, counts))
+    expect (outcome == :aggregated) == visit.is_good()
+  }
+
+  numbers = List.filled_by(visits.size, number => number)
+  expect survey.held_back.map(held => held.number) == numbers.filter(n => not visits[n].is_good())
+  for site in Site.all {
+    for season in Season.all {
+      here = numbers.filter(
+        n => visits[n].is_good() and visits[n].site == site and visits[n].season == season
+      )
+      if survey.sample(site.name, season.name) is some(sample) {
+        expect not here.is_empty() and sample.sheets == here
+        expect sample.totals == [here.sum(n => visits[n].ants), here.sum(n => visits[n].bees), 0]
+      } else {
+        expect here.is_empty()
+      }
+    }
+  }
+}
