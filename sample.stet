@@ -1,5 +1,6 @@
 // The aggregate of the accepted sheets from one site in one season.
-import ./rarefaction { is_catch, max_individuals }
+import ./curve_laws { is_expected_richness }
+import ./rarefaction { Richness, is_catch, max_individuals, richness_units }
 
 // `species` has the protocol's field names, and `totals` has how many of each were caught. `sheets`
 // has the numbers of the sheets that were added up.
@@ -43,3 +44,46 @@ pub fn Sample.individuals(self) -> Int { @totals.sum() }
 
 // Returns the number of species that were caught at least once.
 pub fn Sample.observed_species(self) -> Int { @totals.count(total => total > 0) }
+
+// Returns the rarefied richness curve. The point at index n is the expected number of species among
+// n individuals drawn at random, for each n from 0 to `individuals()`.
+pub fn Sample.curve(self) -> List<Richness> {
+  spec total = @totals.sum()
+
+  claim result.size == total + 1 and result[0] == 0
+  claim every n in 0..total { result[n] <= result[n + 1] }
+  claim if total > 0 { result[1] == 1 }
+  claim result[total].units == @totals.count(count => count > 0) * 1_000_000
+  claim every n, point in result { point.units == richness_units(@totals, n) }
+  claim if @totals.size <= 500_000 {
+    every n, point in result { is_expected_richness(point.units, @totals, n) }
+  }
+
+  proof curve_laws.is_zero_at_zero(@totals)
+  proof curve_laws.ends_at_observed(@totals)
+  prove if total > 0 { richness_units(@totals, 1) == 1_000_000 } by {
+    curve_laws.is_one_at_one(@totals)
+  }
+
+  prove every n in 0..total { richness_units(@totals, n) <= richness_units(@totals, n + 1) } by {
+    curve_laws.never_decreases(@totals, n)
+  }
+
+  prove every n in 0..=total {
+    if @totals.size <= 500_000 { is_expected_richness(richness_units(@totals, n), @totals, n) }
+  } by {
+    if @totals.size <= 500_000 { curve_laws.is_accurate(@totals, n) }
+  }
+
+  rarefaction.curve(@totals)
+}
+
+// Returns one point of the curve, for comparing sites at the same effort. Returns none if n is
+// negative or more than were caught, since rarefaction can't extrapolate.
+pub fn Sample.expected_species(self, n: Int) -> Richness? {
+  claim (result is not none) == (0 <= n <= @totals.sum())
+  claim if result is some(point) { point.units == richness_units(@totals, n) }
+
+  if not (0 <= n <= @individuals()) { return none }
+  rarefaction.expected_species(@totals, n)
+}

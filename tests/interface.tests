@@ -1,0 +1,40 @@
+// Uses the package as another program would.
+import traptally { Sheet, Survey, Transcript }
+
+type TwoDigits = Int where 0 <= it <= 99
+
+data Pitfall { ants: TwoDigits, bees: TwoDigits = 0, moths: TwoDigits = 0 }
+
+fn sheet(site: Str, counts: [(Text, Int)]) -> Transcript {
+  Transcript { label: "trap 1", site, season: "spring", counts: Map.of_pairs(counts) }
+}
+
+test "a curve comes from the accepted sheets alone" {
+  var survey = Survey.of<Pitfall>()
+  _ = survey.submit(sheet("fen", [("ants", 1), ("bees", 1)]))
+  _ = survey.submit(sheet("fen", [("ants", 100), ("moths", 1)]))
+  _ = survey.submit(sheet("fen", [("ants", 1)]))
+
+  fen = survey.sample("fen", "spring") else panic("two sheets were accepted")
+  expect fen.curve() == [0, 1, 1.666667, 2]
+  expect fen.expected_species(2) == 1.666667 and fen.expected_species(3) == 2
+  expect fen.expected_species(each(-1, 4)) is none
+}
+
+test "an empty trap is aggregated, and has no point at one individual" {
+  var survey = Survey.of<Pitfall>()
+  expect survey.submit(sheet("fen", [("ants", 0)])) == :aggregated
+
+  fen = survey.sample("fen", "spring") else panic("the sheet was accepted")
+  expect fen.curve() == [0] and fen.expected_species(1) is none
+}
+
+type Malaise { collector: Text = "", ants: u8 } where ants <= 20
+Malaise is Sheet { skip collector }
+
+test "each protocol enforces its own maxima" {
+  var pitfalls = Survey.of<Pitfall>(), tents = Survey.of<Malaise>()
+  expect pitfalls.submit(sheet("fen", [("ants", 21)])) == :aggregated
+  expect tents.submit(sheet("fen", [("ants", 21)])) == :held_back
+  expect tents.held_back[0].problems == [:over_maximum("ants", 21, 20)]
+}
