@@ -1,0 +1,43 @@
+// Compares two sites' ground beetles, from pitfall traps that caught very different numbers.
+import traptally { Survey, Transcript }
+
+type Digit = Int where 0 <= it <= 9
+type TwoDigits = Int where 0 <= it <= 99
+
+// The protocol's printed sheet. The boxes of the two rare species may be left blank.
+data Pitfall { carabus: TwoDigits, nebria: TwoDigits, loricera: Digit = 0, cychrus: Digit = 0 }
+
+fn sheet(label: Str, site: Str, counts: [(Text, Int)]) -> Transcript {
+  Transcript { label, site, season: "spring", counts: Map.of_pairs(counts) }
+}
+
+fn report() -> List<Text> {
+  sheets = [
+    sheet("fen, week 18", "fen", [("carabus", 61), ("nebria", 30), ("cychrus", 1)]),
+    sheet("fen, week 19", "fen", [("carabus", 488), ("nebria", 25)]),
+    sheet("fen, week 20", "fen", [("carabus", 52), ("nebria", 14), ("loricera", 2)]),
+    sheet("wood, week 18", "wood", [("carabus", 6), ("nebria", 5), ("loricera", 4)]),
+  ]
+
+  var survey = Survey.of<Pitfall>(), lines = List<Text>()
+  for each_sheet in sheets { _ = survey.submit(each_sheet) }
+  for held in survey.held_back {
+    for problem in held.problems { lines.push("Held back {held.sheet.label}: {problem}") }
+  }
+
+  // The sites are compared at the size of the smallest catch.
+  effort = survey.samples.map((_, sample) => sample.individuals()).min() else return lines
+  for (site, season), sample in survey.samples {
+    expected = sample.expected_species(effort) else panic("every site caught that many")
+    lines.push(
+      "{site}, {season}: {sample.observed_species()} species in {sample.individuals()} beetles, "
+        + "{expected} expected in {effort}"
+    )
+  }
+
+  lines
+}
+
+fn main() {
+  for line in report() { Console.print(line) }
+}
