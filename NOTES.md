@@ -18,3 +18,12 @@
 6. A richness curve never decreases, gives 1 at one individual when any were caught, and equals the
    observed species count at the full total.
 7. Each point of a curve is the expected number of species in a random subsample of that size.
+
+## Other rules
+- Sites, seasons and field names are compared exactly, so "Fen" and "fen" are different sites.
+- Samples are listed in the order of their first aggregated sheet. A site and season whose sheets
+  were all held back has no sample.
+- A sheet of zeros is aggregated, and a sample with no individuals has the curve `[0]`.
+- A sheet's problems are listed in the order of the protocol's fields, and then its unknown names.
+- A sheet that would take a sample past 10¹² individuals is listed with that limit and no field,
+  since no one box is at fault.

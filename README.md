@@ -1,2 +1,87 @@
 # traptally
-A Stet package that aggregates insect trap sheets and computes rarefied richness curves.
+A Stet package that adds up insect trap sheets by site and season, and computes rarefied richness
+curves, so that sites with unequal effort can be compared. Your protocol's sheet type declares the
+most that each box can hold. A sheet that overflows a box is held back whole, and never truncated.
+
+Add it with `stet add DIR field/traptally`, where DIR is this folder.
+
+```stet
+import field/traptally { Survey, Transcript }
+
+type TwoDigits = Int where 0 <= it <= 99
+
+// One count field for each target species. A box with a default may be left blank.
+data Pitfall { carabus: TwoDigits, nebria: TwoDigits, cychrus: TwoDigits = 0 }
+
+fn sheet(label: Str, counts: [(Text, Int)]) -> Transcript {
+  Transcript { label, site: "fen", season: "spring", counts: Map.of_pairs(counts) }
+}
+
+fn main() {
+  var survey = Survey.of<Pitfall>()
+  _ = survey.submit(sheet("week 18", [("carabus", 2), ("nebria", 1)]))
+  _ = survey.submit(sheet("week 19", [("carabus", 488), ("nebria", 25)]))
+
+  for held in survey.held_back {
+    for problem in held.problems { Console.print("{held.sheet.label}: {problem}") }
+  }
+
+  for (site, season), sample in survey.samples {
+    Console.print("{site}, {season}: {sample.curve()}")
+  }
+}
+```
+```
+week 19: carabus is 488, over its maximum of 99
+fen, spring: [0.000000, 1.000000, 1.666667, 2.000000]
+```
+demo/main.stet goes on to compare two sites at the same number of individuals.
+
+| Name | What it gives |
+|-|-|
+| `Survey.of<S>()` | An empty survey for the sheet type S. `survey.fields` has the limits that it found. |
+| `survey.submit(transcript)` | `:aggregated` or `:held_back`. Sheets are numbered from 0 as they're submitted. |
+| `survey.held_back` | Each held-back sheet, with its number and all of its problems. |
+| `survey.samples`, `survey.sample(site, season)` | The aggregates. Each has `species`, `totals` in the same order, and the numbers of its `sheets`. |
+| `sample.total_of(species)`, `individuals()`, `observed_species()` | One species' total, the whole catch, and the number of species in it. |
+| `sample.curve()` | The expected number of species at index n, for n from 0 to the whole catch, to six decimal places. |
+| `sample.expected_species(n)` | One point of the curve, or none if n is negative or more than the catch. |
+
+A sheet is submitted as a `Transcript`, with its counts by field name, because a value of the sheet
+type couldn't hold an overflowing count. Besides an overflow, a sheet is held back for a count that's
+negative or under a declared minimum, a blank box with no default, or a name that isn't a field. It's
+also held back if it would take its site and season past 10¹² individuals, the most that the
+arithmetic has room for.
+
+A curve takes time in proportion to individuals times species, and 8 bytes for each individual. For
+a million individuals of 200 species, that's under a second.
+
+## Declaring a sheet
+A maximum can come from the field's type, from a `where` on the record, or from a narrow integer
+type such as `u8`. The tightest one applies. A field that isn't a count needs a default and a `skip`.
+
+```stet
+import field/traptally { Sheet }
+
+data Malaise { collector: Text = "", syrphus: u8, bombus: Int } where bombus <= 40, syrphus < 200
+Malaise is Sheet { may read, build; skip collector }
+```
+Your program doesn't build if a count has no maximum, or if the sheet has a condition that isn't a
+constant range on one field, such as `bombus + syrphus <= 99`. Separate limits on different fields
+with commas, and not with `and`.
+
+## What's proved
+These hold for any list of fields and limits, and for every call that returns.
+- A sheet with a count over its maximum changes no total.
+- Every submitted sheet is in exactly one place: held back, or in one site and season.
+- A sheet is held back exactly when it has one of the faults above. It's kept as it was submitted,
+  with each field and limit that it broke, and with no problem that it doesn't have.
+- Any other sheet is added in full to its own site and season, and changes no other.
+- A curve never decreases, is exactly 1 at one individual when any were caught, and is exactly the
+  number of species caught at the full total. `expected_species` gives the same points.
+- Each point is within 0.000001 of Hurlbert's formula for drawing without replacement, if the
+  protocol has at most 500,000 species.
+
+Reading the fields and limits from a sheet type is only tested. So are the wording of problems,
+`total_of`, and the agreement of Hurlbert's formula with averaging over every subsample. Overflow in
+the arithmetic is checked at run time, and tested on a catch of 10¹².
