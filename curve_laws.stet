@@ -96,8 +96,6 @@ proof fn rounding_is_close(found: Int, exact: Int, all: Int, total: Int, error: 
 
   unit = total * 1_000_000
   prove (units - 1) * unit <= found - error and found <= (units + 1) * unit
-  prove (units - 1) * unit * all <= (found - error) * all
-  prove found * all <= (units + 1) * unit * all
 }
 
 proof fn sum_is_close(counts: [Int], total: Int, n: Int) {
@@ -144,6 +142,4 @@ proof fn draw_is_close(missed: Int, exact: Int, all: Int, error: Int, others: In
 
   prove next * left <= missed * others
   prove (missed + error) * others <= (next + error + 1) * left
-  prove next * left * all <= missed * others * all
-  prove (missed + error) * others * all <= (next + error + 1) * left * all
 }

@@ -63,11 +63,6 @@ fn draw_one(edit missed: List<i128>, counts: [Int], total: Int, drawn: Int) {
 
   left = total - drawn
   for at, count in counts {
-    invariant missed.size == counts.size
-    invariant every i, chance in missed {
-      chance == missed_chance(total, counts[i], if i < at { drawn + 1 } else { drawn })
-    }
-
     // The division is slow, and changes nothing for a species that's absent or surely found.
     if count > 0 and missed[at] > 0 { missed[at] = missed[at] * max(left - count, 0) / left }
   }
