@@ -54,7 +54,7 @@ also held back if it would take its site and season past 10¹² individuals, the
 arithmetic has room for.
 
 A curve takes time in proportion to individuals times species, and 8 bytes for each individual. For
-a million individuals of 200 species, that's under a second.
+a million individuals of 200 species, that's about a second.
 
 ## Declaring a sheet
 A maximum can come from the field's type, from a `where` on the record, or from a narrow integer
