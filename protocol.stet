@@ -88,7 +88,8 @@ every wrapper of Count is Count {
   }
 }
 
-// A narrow integer type is a maximum in itself. Int and u64 say nothing about the size of a box.
+// These types say nothing about the size of a box. Size and SafeInt do have a `where`, but it's
+// about what a machine can hold, so they need lines to keep it from being read as a maximum.
 Int is Count {
   fn declared_limits() -> Limits { Limits { maximum: none } }
   fn as_int(self) -> Int { Int(self) }
@@ -99,6 +100,17 @@ u64 is Count {
   fn as_int(self) -> Int { Int(self) }
 }
 
+Size is Count {
+  fn declared_limits() -> Limits { Limits { maximum: none } }
+  fn as_int(self) -> Int { Int(self) }
+}
+
+SafeInt is Count {
+  fn declared_limits() -> Limits { Limits { maximum: none } }
+  fn as_int(self) -> Int { Int(self) }
+}
+
+// A narrow integer type is a maximum in itself.
 u8 is Count {
   fn declared_limits() -> Limits { Limits { maximum: 255 } }
   fn as_int(self) -> Int { Int(self) }

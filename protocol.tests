@@ -61,6 +61,31 @@ test "a count with no maximum is refused" {
   expect refusal_of<Wide>() == "Wide.ants doesn't declare the most that its box can hold."
 }
 
+type Tally = distinct Size
+type Caught = Size where it >= 1
+data OfSize { ants: Size }
+data OfSafeInt { ants: SafeInt }
+data OfTally { ants: Tally }
+data OfCaught { ants: Caught }
+
+test "the bound of a Size or a SafeInt isn't a box's maximum" {
+  refusal = each(
+    refusal_of<OfSize>(),
+    refusal_of<OfSafeInt>(),
+    refusal_of<OfTally>(),
+    refusal_of<OfCaught>(),
+  )
+  expect refusal.ends_with(".ants doesn't declare the most that its box can hold.")
+}
+
+data Sized { ants: Size where it <= 99, bees: SafeInt, moths: Caught = 2 }
+  where bees < 9, moths <= 5
+
+test "a Size or a SafeInt can be given a maximum" {
+  expect limits_of<Sized>() == [("ants", 0, 99), ("bees", 0, 8), ("moths", 1, 5)]
+  expect fields_of<Sized>[2].default == 2
+}
+
 type Even = TwoDigits where it % 2 == 0
 data Paired { ants: Even }
 data Joined { ants: u8, bees: u8 } where ants <= 5 and bees <= 9

@@ -65,6 +65,8 @@ bombus 0 to 40"
 
 no_maximum="Pitfall.carabus doesn't declare the most that its box can hold."
 refuses 'data Pitfall { carabus: Int }' "$no_maximum"
+refuses 'data Pitfall { carabus: Size }' "$no_maximum"
+refuses 'data Pitfall { carabus: SafeInt }' "$no_maximum"
 refuses 'data Pitfall { nebria: u8, carabus: u64 } where carabus >= 1' "$no_maximum"
 
 refuses 'data Pitfall { carabus: u8, nebria: u8 } where carabus + nebria <= 99' \
