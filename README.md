@@ -66,10 +66,13 @@ import field/traptally { Sheet }
 
 data Malaise { collector: Text = "", syrphus: u8, bombus: Int } where bombus <= 40, syrphus < 200
 Malaise is Sheet { may read, build; skip collector }
+
+type SmallMalaise = Malaise where it.syrphus <= 7
 ```
 Your program doesn't build if a count has no maximum, or if the sheet has a condition that isn't a
 constant range on one field, such as `bombus + syrphus <= 99`. Separate limits on different fields
-with commas, and not with `and`.
+with commas, and not with `and`. A type that narrows another sheet, as SmallMalaise does, has to
+write its limits as plain decimal numbers, and can't name a constant.
 
 ## What's proved
 These hold for any list of fields and limits, and for every call that returns.

@@ -1,16 +1,18 @@
 // Reads a protocol's count fields, and the limits that they declare, from its sheet type.
-import type_parts { End, Range, Refused, Rule }
+import type_parts { End, Place, Range, Refused, Rule }
+import ./narrowing { ranges_in }
 
 // One species' box on a sheet. Both limits are inclusive. If there's a `default`, the box may be
 // left blank, and then stands for that count.
 pub data Field { name: Text, minimum: Int, maximum: Int, default: Int? = none } where minimum >= 0
 
-// A record whose fields are all counts, apart from any that its line skips.
+// A record whose fields are all counts, apart from any that its line skips, or a type that narrows
+// such a record with a `where`.
 //
 // No sheet is ever built. But without `builds`, the fields' defaults and the record's claims would
 // be hidden, and a maximum that's written as a claim would be missed in silence.
 pub trait Sheet reads, builds {
-  internal declared_fields() -> List<Field> fails Refused uses nothing
+  internal declared_counts() -> List<Declared> fails Refused uses nothing
 }
 
 // A type that a count field can have: an integer type, with any number of `where`s on top.
@@ -22,29 +24,63 @@ pub trait Count reads {
 }
 
 // A constant is worked out during the build, so that's when a faulty sheet type is refused.
-pub const fields_of<S: Sheet>: List<Field> = S.declared_fields()
+pub const fields_of<S: Sheet>: List<Field> = declared_fields<S>()
+
+fn declared_fields<S: Sheet>() -> List<Field> fails Refused {
+  S.declared_counts().map(count => count.to_field())
+}
+
+// What's declared so far about one count. A type that narrows its record may still add limits.
+type Declared { record: Text, name: Text, place: Place?, limits: Limits, default: Int? }
+
+fn Declared.to_field(self) -> Field fails Refused {
+  maximum = @limits.maximum else fail Refused {
+    message: "{@record}.{@name} doesn't declare the most that its box can hold.",
+    at: @place,
+  }
+
+  Field { name: @name, minimum: @limits.minimum, maximum, default: @default }
+}
+
+fn narrow(edit counts: List<Declared>, range: Range) {
+  for edit count in counts {
+    if count.name == range.part { count.limits.narrow_to(range) }
+  }
+}
 
 every record of Count is Sheet {
-  fn declared_fields() -> List<Field> fails Refused {
-    sheet = Self.facts.name
-    ranges = Self.facts.rules.map(rule => range_of(rule, sheet))
-    var fields = List<Field>()
+  fn declared_counts() -> List<Declared> fails Refused {
+    var counts = List<Declared>()
     for part<F> in Self {
-      var limits = F.declared_limits()
-      for range in ranges {
-        if range.part == part.name { limits.narrow_to(range) }
-      }
-
-      maximum = limits.maximum else fail Refused {
-        message: "{sheet}.{part.name} doesn't declare the most that its box can hold.",
-        at: part.place,
-      }
-
-      default = part.default().map(count => count.as_int())
-      fields.push(Field { name: part.name, minimum: limits.minimum, maximum, default })
+      counts.push(Declared {
+        record: Self.facts.name,
+        name: part.name,
+        place: part.place,
+        limits: F.declared_limits(),
+        default: part.default().map(count => count.as_int()),
+      })
     }
 
-    fields
+    for rule in Self.facts.rules { narrow(edit counts, range_of(rule, Self.facts.name)) }
+    counts
+  }
+}
+
+// Without this, a type that narrows a sheet would count as that sheet, and lose its own limits.
+every wrapper of Sheet is Sheet {
+  fn declared_counts() -> List<Declared> fails Refused {
+    var counts = List<Declared>()
+    for _<F> in Self { counts = F.declared_counts() }
+    for rule in Self.facts.rules {
+      ranges = ranges_in(rule.source) else fail Refused {
+        message: "No limit can be read from `{rule.source}` on {Self.facts.name}. A type that "
+          + "narrows a sheet can only compare a count with plain numbers, as in `it.carabus <= 7`.",
+      }
+
+      for range in ranges { narrow(edit counts, range) }
+    }
+
+    counts
   }
 }
 

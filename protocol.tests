@@ -10,7 +10,7 @@ fn limits_of<S: Sheet>() -> List<(Text, Int, Int)> {
 }
 
 fn refusal_of<S: Sheet>() -> Text {
-  _ = S.declared_fields() catch refused { return refused.message }
+  _ = declared_fields<S>() catch refused { return refused.message }
   "accepted"
 }
 
@@ -52,6 +52,36 @@ type Headed { trap: Text = "", week: Int = 1, ants: TwoDigits } where 1 <= week 
 Headed is Sheet { skip trap, week }
 
 test "a skipped field isn't a species" { expect limits_of<Headed>() == [("ants", 0, 99)] }
+
+data Pitfall { ants: u8, bees: TwoDigits = 0 }
+type Small = Pitfall where it.ants <= 7
+type Smaller = Small where 1 <= it.ants < 5, it.bees <= 500
+type Alias = Small
+type Early = Headed where it.week <= 20, 9 >= it.ants
+
+test "a sheet that narrows another has the tightest limits of both" {
+  expect limits_of<Small>() == [("ants", 0, 7), ("bees", 0, 99)]
+  expect limits_of<Smaller>() == [("ants", 1, 4), ("bees", 0, 99)]
+  expect limits_of<Alias>() == limits_of<Small>() and limits_of<Box<Small>>() == limits_of<Small>()
+  expect limits_of<Early>() == [("ants", 0, 9)]
+  expect fields_of<Small>.map(field => field.default) == [none, some(0)]
+}
+
+type Completed = NoMaximum where it.bees <= 9
+type Incomplete = NoMaximum where it.ants <= 9
+
+test "a sheet that narrows another can supply a missing maximum" {
+  expect limits_of<Completed>() == [("ants", 0, 99), ("bees", 0, 9)]
+  expect refusal_of<Incomplete>() == refusal_of<NoMaximum>()
+}
+
+type Summed = Pitfall where it.ants + it.bees <= 9
+type ByName = Pitfall where it.ants <= tray_size
+
+test "a narrowing that can't be read is refused" {
+  expect refusal_of<Summed>().starts_with("No limit can be read from `it.ants + it.bees <= 9`")
+  expect refusal_of<ByName>().starts_with("No limit can be read from `it.ants <= tray_size`")
+}
 
 data NoMaximum { ants: TwoDigits, bees: Int } where bees >= 0
 data Wide { ants: u64 }

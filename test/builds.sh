@@ -63,6 +63,10 @@ readme_block 3 | show_limits Malaise
 prints "syrphus 0 to 199
 bombus 0 to 40"
 
+readme_block 3 | show_limits SmallMalaise
+prints "syrphus 0 to 7
+bombus 0 to 40"
+
 no_maximum="Pitfall.carabus doesn't declare the most that its box can hold."
 refuses 'data Pitfall { carabus: Int }' "$no_maximum"
 refuses 'data Pitfall { carabus: Size }' "$no_maximum"
@@ -73,6 +77,9 @@ refuses 'data Pitfall { carabus: u8, nebria: u8 } where carabus + nebria <= 99' 
   'No limit can be read from `carabus + nebria <= 99` on Pitfall.'
 refuses 'data Pitfall { carabus: u8, nebria: u8 } where carabus <= 5 and nebria <= 9' \
   'No limit can be read from `carabus <= 5 and nebria <= 9` on Pitfall.'
+refuses 'data Wide { carabus: u8 }
+type Pitfall = Wide where it.carabus * 2 <= 14' \
+  'No limit can be read from `it.carabus * 2 <= 14` on Pitfall.'
 refuses 'data Pitfall { carabus: u64 } where carabus <= 18_000_000_000_000_000_000' \
   "The limit 18000000000000000000 doesn't fit in an Int."
 refuses 'data Pitfall { collector: Text = "", carabus: u8 }' "A sheet's fields are counts."

@@ -38,3 +38,13 @@ test "each protocol enforces its own maxima" {
   expect tents.submit(sheet("fen", [("ants", 21)])) == :held_back
   expect tents.held_back[0].problems == [:over_maximum("ants", 21, 20)]
 }
+
+data Wide { carabus: u8 }
+type Narrowed = Wide where it.carabus <= 7
+
+test "a sheet type that narrows another enforces its own maximum" {
+  var survey = Survey.of<Narrowed>()
+  expect survey.submit(sheet("fen", [("carabus", 8)])) == :held_back and survey.samples.is_empty()
+  expect survey.held_back[0].problems == [:over_maximum("carabus", 8, 7)]
+  expect survey.submit(sheet("fen", [("carabus", 7)])) == :aggregated
+}

@@ -1,0 +1,72 @@
+table Operator | text: Str {
+  less         | "<"
+  at_most      | "<="
+  equal        | "=="
+  at_least     | ">="
+  greater      | ">"
+}
+
+fn Operator.holds(self, left: Int, right: Int) -> Bool {
+  match self {
+    :less => left < right
+    :at_most => left <= right
+    :equal => left == right
+    :at_least => left >= right
+    :greater => left > right
+  }
+}
+
+fn is_inside(range: Range, count: Int) -> Bool {
+  if range.low is some(End { whole: some(low), is_open, .. }) {
+    if count < low or (is_open and count == low) { return false }
+  }
+
+  if range.high is some(End { whole: some(high), is_open, .. }) {
+    if count > high or (is_open and count == high) { return false }
+  }
+
+  true
+}
+
+fn allows(condition: Str, ants: Int) -> Bool {
+  ranges = ranges_in(condition) else panic("{condition} should be understood")
+  ranges.all(range => range.part == "ants" and is_inside(range, ants))
+}
+
+test "a comparison allows just the counts that make it true" {
+  operator = each(Operator.all)
+  limit = each(-2, 0, 7)
+  for ants in -4..10 {
+    expect allows("it.ants {operator.text} {limit}", ants) == operator.holds(ants, limit)
+    expect allows("{limit} {operator.text} it.ants", ants) == operator.holds(limit, ants)
+  }
+}
+
+test "a chain gives both of its limits" {
+  expect [0, 1, 9999, 10_000].map(ants => allows("1 <= it.ants\n  < 10_000", ants))
+    == [false, true, true, false]
+}
+
+test "anything else is left unread" {
+  condition = each(
+    "",
+    "it.ants",
+    "it.ants <=",
+    "it.ants != 7",
+    "it.ants <= 7 + 5",
+    "it.ants <= 7 or it.bees <= 7",
+    "it.ants + it.bees <= 7",
+    "it.ants <= it.bees",
+    "it.ants*2 <= 7",
+    "it.ants.abs() <= 7",
+    "-it.ants <= 7",
+    "not it.ants <= 7",
+    "it.ants <= tray_size",
+    "it.ants <= _7",
+    "it.ants <= 0x10",
+    "it.ants <= 18_000_000_000_000_000_000",
+    "1 <= 7",
+  )
+
+  expect ranges_in(condition) is none
+}
