@@ -20,6 +20,7 @@
 7. Each point of a curve is the expected number of species in a random subsample of that size.
 
 ## Other rules
+- A sheet type stops its user's build if it's a tuple, or if no count fits one of its boxes.
 - Sites, seasons and field names are compared exactly, so "Fen" and "fen" are different sites.
 - Samples are listed in the order of their first aggregated sheet. A site and season whose sheets
   were all held back has no sample.

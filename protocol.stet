@@ -4,7 +4,8 @@ import ./narrowing { ranges_in }
 
 // One species' box on a sheet. Both limits are inclusive. If there's a `default`, the box may be
 // left blank, and then stands for that count.
-pub data Field { name: Text, minimum: Int, maximum: Int, default: Int? = none } where minimum >= 0
+pub data Field { name: Text, minimum: Int, maximum: Int, default: Int? = none }
+  where 0 <= minimum <= maximum
 
 // A record whose fields are all counts, apart from any that its line skips, or a type that narrows
 // such a record with a `where`.
@@ -39,6 +40,14 @@ fn Declared.to_field(self) -> Field fails Refused {
     at: @place,
   }
 
+  if maximum < @limits.minimum {
+    fail Refused {
+      message: "No count fits {@record}.{@name}, which has a minimum of {@limits.minimum} and a "
+        + "maximum of {maximum}.",
+      at: @place,
+    }
+  }
+
   Field { name: @name, minimum: @limits.minimum, maximum, default: @default }
 }
 
@@ -50,6 +59,11 @@ fn narrow(edit counts: List<Declared>, range: Range) {
 
 every record of Count is Sheet {
   fn declared_counts() -> List<Declared> fails Refused {
+    // A tuple's parts are all named "", so one count would be added to every species.
+    if Self.facts.is_tuple {
+      fail Refused { message: "A sheet's fields need names, so it can't be a tuple." }
+    }
+
     var counts = List<Declared>()
     for part<F> in Self {
       counts.push(Declared {

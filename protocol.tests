@@ -116,6 +116,22 @@ test "a Size or a SafeInt can be given a maximum" {
   expect fields_of<Sized>[2].default == 2
 }
 
+data Crossed { ants: u8 } where ants >= 9, ants <= 3
+data Negative { ants: i8 } where ants < 0
+data Single { ants: u8 } where ants == 3
+
+test "a box that no count fits is refused" {
+  expect refusal_of<Crossed>()
+    == "No count fits Crossed.ants, which has a minimum of 9 and a maximum of 3."
+  expect refusal_of<Negative>()
+    == "No count fits Negative.ants, which has a minimum of 0 and a maximum of -1."
+  expect limits_of<Single>() == [("ants", 3, 3)]
+}
+
+test "a tuple is refused" {
+  expect refusal_of<(u8, u8)>() == "A sheet's fields need names, so it can't be a tuple."
+}
+
 type Even = TwoDigits where it % 2 == 0
 data Paired { ants: Even }
 data Joined { ants: u8, bees: u8 } where ants <= 5 and bees <= 9

@@ -82,6 +82,9 @@ type Pitfall = Wide where it.carabus * 2 <= 14' \
   'No limit can be read from `it.carabus * 2 <= 14` on Pitfall.'
 refuses 'data Pitfall { carabus: u64 } where carabus <= 18_000_000_000_000_000_000' \
   "The limit 18000000000000000000 doesn't fit in an Int."
+refuses 'data Pitfall { carabus: u8 } where carabus >= 9, carabus <= 3' \
+  'No count fits Pitfall.carabus'
+refuses 'type Pitfall = (u8, u8)' "A sheet's fields need names"
 refuses 'data Pitfall { collector: Text = "", carabus: u8 }' "A sheet's fields are counts."
 
 # The rules are proved of `submit`, so there mustn't be another way to change a survey.
