@@ -7,6 +7,12 @@ import ./narrowing { ranges_in }
 pub data Field { name: Text, minimum: Int, maximum: Int, default: Int? = none }
   where 0 <= minimum <= maximum
 
+pub fn has_distinct_names(fields: [Field]) -> Bool {
+  every i, field in fields {
+    every j in 0..i { fields[j].name != field.name }
+  }
+}
+
 // A record whose fields are all counts, apart from any that its line skips, or a type that narrows
 // such a record with a `where`.
 //

@@ -1,5 +1,5 @@
 // Decides what's wrong with a sheet's counts, given its protocol's fields.
-import ./protocol { Field }
+import ./protocol { Field, has_distinct_names }
 
 // A reason to hold a sheet back.
 pub type Problem =
@@ -27,12 +27,21 @@ pub fn problems_with(fields: [Field], counts: Map<Text, Int>) -> List<Problem> {
   claim result.is_empty() == is_sound(fields, counts)
   claim every problem in result { is_true_of(problem, fields, counts) }
   claim lists_broken_limits(result, fields, counts)
+  claim lists_blanks_and_unknowns(result, fields, counts)
+  claim if has_distinct_names(fields) { lists_each_once(result) }
 
   var problems = fields.filter_map(field => problem_in(field, counts))
+  prove if has_distinct_names(fields) { lists_each_once(problems) }
   for name, _ in counts {
+    invariant if has_distinct_names(fields) { lists_each_once(problems) }
+    invariant every problem in problems {
+      if problem is :unknown_field(listed) { not _rest.has(listed) }
+    }
+
     if not fields.any(field => field.name == name) { problems.push(:unknown_field(name)) }
   }
 
+  proof is_empty_if_sound(problems, fields, counts)
   problems
 }
 
@@ -94,4 +103,34 @@ pub spec fn lists_broken_limits(
       else => true
     }
   }
+}
+
+// Each blank box with no default is listed, and so is each name that isn't a field.
+pub spec fn lists_blanks_and_unknowns(
+  problems: [Problem],
+  fields: [Field],
+  counts: Map<Text, Int>,
+) -> Bool {
+  (every field in fields {
+    if written(field, counts) is none { problems.has(:blank(field.name)) }
+  })
+    and every name, _ in counts {
+      (any field in fields { field.name == name }) or problems.has(:unknown_field(name))
+    }
+}
+
+pub spec fn lists_each_once(problems: [Problem]) -> Bool {
+  every i, problem in problems {
+    every j in 0..i { problems[j] != problem }
+  }
+}
+
+// A list of all of a sheet's problems, and no others, is empty just when the sheet is sound.
+proof fn is_empty_if_sound(problems: [Problem], fields: [Field], counts: Map<Text, Int>) {
+  require every problem in problems { is_true_of(problem, fields, counts) }
+  require lists_broken_limits(problems, fields, counts)
+  require lists_blanks_and_unknowns(problems, fields, counts)
+  claim problems.is_empty() == is_sound(fields, counts)
+
+  if problems.first() is some(first) { prove is_true_of(first, fields, counts) }
 }

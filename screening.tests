@@ -33,3 +33,36 @@ test "every problem is listed in words, in the protocol's order" {
     "wasps isn't a field of this protocol",
   ]
 }
+
+type Name = ants | bees | moths | wasps | flies
+type Near = Int where -1 <= it <= 11
+
+test "a sheet has exactly these problems, in this order" (boxes: List<(Name, Near)>) {
+  counts = Map.of(boxes, ((name, count)) => (Text(name.name), Int(count)))
+
+  var expected = List<Problem>()
+  match counts.get("ants") {
+    none => expected.push(:blank("ants"))
+    some(-1) => expected.push(:under_minimum("ants", -1, 0))
+    else => {}
+  }
+
+  match counts.get("bees") {
+    none => expected.push(:blank("bees"))
+    some(count) if count < 1 => expected.push(:under_minimum("bees", count, 1))
+    some(count) if count > 9 => expected.push(:over_maximum("bees", count, 9))
+    else => {}
+  }
+
+  match counts.get("moths") {
+    some(-1) => expected.push(:under_minimum("moths", -1, 0))
+    some(count) if count > 5 => expected.push(:over_maximum("moths", count, 5))
+    else => {}
+  }
+
+  for (name, _) in boxes {
+    if name is :wasps | :flies { _ = expected.push_unique(:unknown_field(name.name)) }
+  }
+
+  expect problems_with(fields, counts) == expected
+}

@@ -1,9 +1,10 @@
 // Takes in one protocol's sheets, and either aggregates each one or holds it back.
-import ./protocol { Field, Sheet, fields_of }
+import ./protocol { Field, Sheet, fields_of, has_distinct_names }
 import ./rarefaction { max_individuals }
 import ./sample { Sample }
 import ./screening {
-  Problem, count_in, is_sound, is_true_of, lists_broken_limits, problems_with, written,
+  Problem, count_in, is_sound, is_true_of, lists_blanks_and_unknowns, lists_broken_limits,
+  lists_each_once, problems_with, written,
 }
 
 // A sheet as it was copied, with its counts by field name. It isn't a value of the protocol's sheet
@@ -23,6 +24,7 @@ pub type Survey {
   pub readonly submitted: Int,
 }
   claim @submitted >= 0
+  claim has_distinct_names(@fields)
   claim every _, sample in @samples { sample.species == @fields.map(field => field.name) }
 
   // Every submitted sheet is in exactly one place: held back, or in one sample.
@@ -36,6 +38,7 @@ pub type Survey {
 pub fn Survey.of<S: Sheet>() -> Survey { Survey.with_fields(fields_of<S>) }
 
 internal fn Survey.with_fields(take fields: List<Field>) -> Survey {
+  require has_distinct_names(fields)
   claim result.fields == old fields
   claim result.submitted == 0 and result.samples.is_empty() and result.held_back.is_empty()
 
@@ -125,7 +128,7 @@ spec fn is_added(
     }
 }
 
-// Every limit that the sheet broke is listed, and so is nothing that it didn't do.
+// Every problem that the sheet has is listed once, and nothing else is.
 spec fn is_explained(held: HeldBack, fields: [Field]) -> Bool {
   counts = held.sheet.counts
   if is_sound(fields, counts) {
@@ -135,4 +138,6 @@ spec fn is_explained(held: HeldBack, fields: [Field]) -> Bool {
   not held.problems.is_empty()
     and (every problem in held.problems { is_true_of(problem, fields, counts) })
     and lists_broken_limits(held.problems, fields, counts)
+    and lists_blanks_and_unknowns(held.problems, fields, counts)
+    and lists_each_once(held.problems)
 }
