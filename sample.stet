@@ -40,10 +40,18 @@ pub fn Sample.total_of(self, species: Str) -> Int? {
   @totals[try @species.find_where(name => name == species)]
 }
 
-pub fn Sample.individuals(self) -> Int { @totals.sum() }
+pub fn Sample.individuals(self) -> Int {
+  claim never panics
+
+  @totals.sum()
+}
 
 // Returns the number of species that were caught at least once.
-pub fn Sample.observed_species(self) -> Int { @totals.count(total => total > 0) }
+pub fn Sample.observed_species(self) -> Int {
+  claim result == @species.size - @totals.count_of(0)
+
+  @totals.count(total => total > 0)
+}
 
 // Returns the rarefied richness curve. The point at index n is the expected number of species among
 // n individuals drawn at random, for each n from 0 to `individuals()`.
@@ -58,6 +66,14 @@ pub fn Sample.curve(self) -> List<Richness> {
   claim if @totals.size <= 500_000 {
     every n, point in result { is_expected_richness(point.units, @totals, n) }
   }
+
+  // The same ends, by the methods that a caller would compare them with.
+  claim result.size == @individuals() + 1
+  claim if @individuals() > 0 { result[1] == 1 }
+  claim result[@individuals()].units == @observed_species() * 1_000_000
+
+  // Nobody is told to expect more species than were caught.
+  claim every point in result { 0 <= point.units <= @observed_species() * 1_000_000 }
 
   proof curve_laws.is_zero_at_zero(@totals)
   proof curve_laws.ends_at_observed(@totals)
@@ -83,7 +99,11 @@ pub fn Sample.curve(self) -> List<Richness> {
 pub fn Sample.expected_species(self, n: Int) -> Richness? {
   claim (result is not none) == (0 <= n <= @totals.sum())
   claim if result is some(point) { point.units == richness_units(@totals, n) }
+  claim if n == @individuals() {
+    result is some(point) and point.units == @observed_species() * 1_000_000
+  }
 
+  proof curve_laws.ends_at_observed(@totals)
   if not (0 <= n <= @individuals()) { return none }
   rarefaction.expected_species(@totals, n)
 }
