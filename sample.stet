@@ -37,6 +37,11 @@ internal fn Sample.add(edit self, sheet_number: Int, counts: [Int]) {
 
 // Returns how many of a species were caught, or none if the protocol has no such field.
 pub fn Sample.total_of(self, species: Str) -> Int? {
+  claim (result is none) == every name in @species { name != species }
+  claim if result is some(total) {
+    any at, name in @species { name == species and @totals[at] == total }
+  }
+
   @totals[try @species.find_where(name => name == species)]
 }
 

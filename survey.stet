@@ -35,7 +35,12 @@ pub type Survey {
   }
 
 // Starts an empty survey for the protocol whose sheet type is S.
-pub fn Survey.of<S: Sheet>() -> Survey { Survey.with_fields(fields_of<S>) }
+pub fn Survey.of<S: Sheet>() -> Survey {
+  claim result.fields == fields_of<S>
+  claim result.submitted == 0 and result.samples.is_empty() and result.held_back.is_empty()
+
+  Survey.with_fields(fields_of<S>)
+}
 
 internal fn Survey.with_fields(take fields: List<Field>) -> Survey {
   require has_distinct_names(fields)

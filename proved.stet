@@ -1,0 +1,19 @@
+// Proves rules that span several calls, in terms of the methods that a caller reads a survey by.
+import ./survey { Survey, Transcript }
+
+// Each count that's written on an aggregated sheet shows up whole under that species' name, and
+// no count on a held-back sheet shows up at all.
+pub fn count_is_whole_or_absent(take survey: Survey, sheet: Transcript, species: Str) -> Bool {
+  claim result
+
+  count = sheet.counts.get(species) else return true
+  before = total_in(survey, sheet, species)
+  var after = take survey
+  added = if after.submit(sheet) == :aggregated { count } else { 0 }
+  total_in(after, sheet, species) - before == added
+}
+
+fn total_in(survey: Survey, sheet: Transcript, species: Str) -> Int {
+  sample = survey.sample(sheet.site, sheet.season) else return 0
+  sample.total_of(species) else 0
+}
