@@ -45,7 +45,7 @@ proof fn found_at_end(counts: [Int], total: Int) {
     == counts.count(count => count > 0) * total * 1_000_000_000_000
 }
 
-proof fn absent_is_never_found(total: Int, n: Int) {
+pub proof fn absent_is_never_found(total: Int, n: Int) {
   claim missed_chance(total, 0, n) == total * 1_000_000_000_000
 }
 

@@ -1,4 +1,4 @@
-// Proves rules that span several calls, in terms of the methods that a caller reads a survey by.
+// Proves rules about a survey by calling it as a user would. Nothing else calls these functions.
 import ./survey { Survey, Transcript }
 
 // Each count that's written on an aggregated sheet shows up whole under that species' name, and
@@ -11,6 +11,14 @@ pub fn count_is_whole_or_absent(take survey: Survey, sheet: Transcript, species:
   var after = take survey
   added = if after.submit(sheet) == :aggregated { count } else { 0 }
   total_in(after, sheet, species) - before == added
+}
+
+// No sheet can crash a survey, whatever is written on it, for as long as sheets can be numbered.
+pub fn submit_never_panics(edit survey: Survey, sheet: Transcript) {
+  require survey.submitted < Int.max_value()
+  claim never panics
+
+  _ = survey.submit(sheet)
 }
 
 fn total_in(survey: Survey, sheet: Transcript, species: Str) -> Int {

@@ -6,6 +6,8 @@
 // Each later draw loses less than one unit, and there are at most `total` draws, so a chance is
 // never off by more than 1 / resolution.
 
+import ./curve_laws
+
 const resolution = 1_000_000_000_000
 
 // With this many individuals, certainty times the total still fits in an i128.
@@ -25,12 +27,14 @@ pub fn curve(counts: [Int]) -> List<Richness> {
 
   total = counts.sum()
   var missed = List.filled(counts.size, certainty(total))
+  proof chances_fit(missed, counts, 0)
   var points: List<Richness> = [richness(missed, total)]
   for drawn in 0..total {
     invariant are_chances(missed, counts, drawn) and points.size == drawn + 1
     invariant every n, point in points { point.units == richness_units(counts, n) }
 
     draw_one(edit missed, counts, total, drawn)
+    proof chances_fit(missed, counts, drawn + 1)
     points.push(richness(missed, total))
   }
 
@@ -50,6 +54,7 @@ pub fn expected_species(counts: [Int], n: Int) -> Richness {
     draw_one(edit missed, counts, total, drawn)
   }
 
+  proof chances_fit(missed, counts, n)
   richness(missed, total)
 }
 
@@ -70,6 +75,9 @@ fn draw_one(edit missed: List<i128>, counts: [Int], total: Int, drawn: Int) {
 
 // Adds up the chances of finding each species, to the nearest millionth.
 fn richness(missed: [i128], total: Int) -> Richness {
+  proved require 0 <= total <= max_individuals and has_room_to_add(missed, total)
+  claim never panics
+
   if total == 0 { return 0 }
   found = missed.sum(chance => certainty(total) - chance)
   unit = certainty(total) / units_per_species
@@ -85,6 +93,25 @@ pub spec fn is_catch(counts: [Int]) -> Bool {
 spec fn are_chances(missed: [i128], counts: [Int], n: Int) -> Bool {
   missed.size == counts.size
     and every i, chance in missed { chance == missed_chance(counts.sum(), counts[i], n) }
+}
+
+// No more species can be found than there are individuals, so the chances' sum fits in an i128.
+spec fn has_room_to_add(missed: [i128], total: Int) -> Bool {
+  (every chance in missed { 0 <= chance <= total * resolution })
+    and missed.sum(chance => total * resolution - chance) <= total * total * resolution
+}
+
+proof fn chances_fit(missed: [i128], counts: [Int], n: Int) {
+  require is_catch(counts), are_chances(missed, counts, n)
+  claim has_room_to_add(missed, counts.sum())
+
+  total = counts.sum()
+  prove every count in counts { found_chance(total, count, n) <= count * total * resolution } by {
+    curve_laws.absent_is_never_found(total, n)
+  }
+
+  sum_le(counts, count => found_chance(total, count, n), count => count * total * resolution)
+  sum_scaled(counts, total * resolution, count => count, count => count * total * resolution)
 }
 
 pub spec fn missed_chance(total: Int, count: Int, n: Int) -> Int {

@@ -63,6 +63,7 @@ pub fn Sample.observed_species(self) -> Int {
 pub fn Sample.curve(self) -> List<Richness> {
   spec total = @totals.sum()
 
+  claim never panics
   claim result.size == total + 1 and result[0] == 0
   claim every n in 0..total { result[n] <= result[n + 1] }
   claim if total > 0 { result[1] == 1 }
@@ -102,6 +103,7 @@ pub fn Sample.curve(self) -> List<Richness> {
 // Returns one point of the curve, for comparing sites at the same effort. Returns none if n is
 // negative or more than were caught, since rarefaction can't extrapolate.
 pub fn Sample.expected_species(self, n: Int) -> Richness? {
+  claim never panics
   claim (result is not none) == (0 <= n <= @totals.sum())
   claim if result is some(point) { point.units == richness_units(@totals, n) }
   claim if n == @individuals() {

@@ -52,8 +52,23 @@ fn problem_in(field: Field, counts: Map<Text, Int>) -> Problem? {
   none
 }
 
+// Returns a sound sheet's counts, in the order of the protocol's fields.
+pub fn counts_in_order(fields: [Field], counts: Map<Text, Int>) -> List<Int> {
+  proved require is_sound(fields, counts)
+  claim never panics
+  claim result == fields.map(field => written(field, counts) else 0)
+
+  var ordered = List<Int>()
+  ordered.reserve(fields.size)
+  for field in fields {
+    ordered.push(count_in(field, counts) else panic("no box is blank"))
+  }
+
+  ordered
+}
+
 // Returns what's written in a field's box, or its default if the box is blank.
-pub fn count_in(field: Field, counts: Map<Text, Int>) -> Int? {
+fn count_in(field: Field, counts: Map<Text, Int>) -> Int? {
   counts.get(field.name) else field.default
 }
 

@@ -3,7 +3,7 @@ import ./protocol { Field, Sheet, fields_of, has_distinct_names }
 import ./rarefaction { max_individuals }
 import ./sample { Sample }
 import ./screening {
-  Problem, count_in, is_sound, is_true_of, lists_blanks_and_unknowns, lists_broken_limits,
+  Problem, counts_in_order, is_sound, is_true_of, lists_blanks_and_unknowns, lists_broken_limits,
   lists_each_once, problems_with, written,
 }
 
@@ -91,10 +91,10 @@ pub fn Survey.submit(edit self, take sheet: Transcript) -> Outcome {
   number = @submitted
   var problems = problems_with(@fields, sheet.counts)
   if problems.is_empty() {
-    counts = @fields.map(field => count_in(field, sheet.counts) else panic("no box is blank"))
+    counts = counts_in_order(@fields, sheet.counts)
     key = (sheet.site, sheet.season)
     so_far = @samples.get(key)?.individuals() else 0
-    if counts.sum(count => i128(count)) + so_far <= max_individuals {
+    if stays_in_limit(so_far, counts) {
       edit sample =
         @samples.get_or_insert_by(key, () => Sample.empty(@fields.map(field => field.name)))
       sample.add(number, counts)
@@ -108,6 +108,13 @@ pub fn Survey.submit(edit self, take sheet: Transcript) -> Outcome {
   @held_back.push(HeldBack { number, sheet, problems })
   @submitted += 1
   :held_back
+}
+
+// Adds in an i128, since a sheet's counts can add up to more than an Int holds.
+fn stays_in_limit(so_far: Int, counts: [Int]) -> Bool {
+  claim never panics
+
+  counts.sum(count => i128(count)) + so_far <= max_individuals
 }
 
 // The claims are written in terms of these definitions.
