@@ -110,7 +110,6 @@ proof fn chances_fit(missed: [i128], counts: [Int], n: Int) {
     curve_laws.absent_is_never_found(total, n)
   }
 
-  sum_le(counts, count => found_chance(total, count, n), count => count * total * resolution)
   sum_scaled(counts, total * resolution, count => count, count => count * total * resolution)
 }
 

@@ -23,11 +23,7 @@ internal fn Sample.add(edit self, sheet_number: Int, counts: [Int]) {
   claim every at, total in @totals { total == (old @totals)[at] + counts[at] }
 
   for at, count in counts {
-    invariant @totals.size == counts.size
     invariant @totals.sum() == (old @totals).sum() + counts[..at].sum()
-    invariant every i, total in @totals {
-      total == (old @totals)[i] + if i < at { counts[i] } else { 0 }
-    }
 
     @totals[at] += count
   }

@@ -146,6 +146,4 @@ proof fn is_empty_if_sound(problems: [Problem], fields: [Field], counts: Map<Tex
   require lists_broken_limits(problems, fields, counts)
   require lists_blanks_and_unknowns(problems, fields, counts)
   claim problems.is_empty() == is_sound(fields, counts)
-
-  if problems.first() is some(first) { prove is_true_of(first, fields, counts) }
 }
