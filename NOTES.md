@@ -21,6 +21,8 @@
 
 ## Other rules
 - A sheet type stops its user's build if it's a tuple, or if no count fits one of its boxes.
+- A default has to fit its box too. If a narrower sheet type rules it out, a blank there holds the
+  sheet back.
 - Sites, seasons and field names are compared exactly, so "Fen" and "fen" are different sites.
 - Samples are listed in the order of their first aggregated sheet. A site and season whose sheets
   were all held back has no sample.

@@ -48,6 +48,29 @@ test "a field's default is kept" {
   expect fields_of<Defaults>.map(field => field.default) == [none, some(0), some(3)]
 }
 
+data EveryKind {
+  a: u8 = 1,
+  b: u16 = 2,
+  c: u32 = 3,
+  d: u64 = 4,
+  e: i8 = 5,
+  f: i16 = 6,
+  g: i32 = 7,
+  h: Size = 8,
+  i: SafeInt = 9,
+} where d <= 99, h <= 99, i <= 99
+
+test "every kind of count keeps its default, and has a minimum of 0" {
+  expect fields_of<EveryKind>.map(field => field.default else -1) == [1, 2, 3, 4, 5, 6, 7, 8, 9]
+  expect fields_of<EveryKind>.all(field => field.minimum == 0)
+}
+
+data Open { ants: u8, bees: u8 } where 2 < ants < 9, 9 > bees, 2 <= bees
+
+test "a strict limit leaves out its own number, whichever side it's written on" {
+  expect limits_of<Open>() == [("ants", 3, 8), ("bees", 2, 8)]
+}
+
 type Headed { trap: Text = "", week: Int = 1, ants: TwoDigits } where 1 <= week <= 53
 Headed is Sheet { skip trap, week }
 

@@ -42,6 +42,33 @@ test "an overflowing sheet adds nothing, not even its good counts" {
   ]
 }
 
+test "sites and seasons are told apart exactly" {
+  places = [
+    ("fen", "spring"),
+    ("Fen", "spring"),
+    ("fen", "spring "),
+    ("spring", "fen"),
+    ("fens", "pring"),
+  ]
+  var survey = Survey.of<Pitfall>()
+  for ants, (site, season) in places {
+    _ = survey.submit(sheet(site, season, [("ants", ants), ("bees", 0)]))
+  }
+
+  for ants, (site, season) in places { expect survey.totals(site, season) == [ants, 0, 0] }
+}
+
+data Usual { ants: Digit, bees: Digit = 8 }
+type Scarce = Usual where it.bees <= 7
+
+test "a blank box counts as its default, which has to fit too" {
+  var usual = Survey.of<Usual>(), scarce = Survey.of<Scarce>()
+  blank = sheet("fen", "spring", [("ants", 1)])
+  expect usual.submit(blank) == :aggregated and usual.totals("fen", "spring") == [1, 8]
+  expect scarce.submit(blank) == :held_back
+  expect scarce.held_back[0].problems == [:over_maximum("bees", 8, 7)]
+}
+
 data Vast { ants: Int, bees: Int } where ants < 1 << 62, bees <= 9_223_372_036_854_775_807
 
 test "a sheet that would overfill its sample is held back" {
@@ -77,6 +104,13 @@ test "a survey agrees with filtering and summing a list" (visits: List<Visit>) {
 
   numbers = List.filled_by(visits.size, number => number)
   expect survey.held_back.map(held => held.number) == numbers.filter(n => not visits[n].is_good())
+
+  var places = List<(Text, Text)>()
+  for visit in visits {
+    if visit.is_good() { _ = places.push_unique((visit.site.name, visit.season.name)) }
+  }
+
+  expect survey.samples.keys() == places
   for site in Site.all {
     for season in Season.all {
       here = numbers.filter(
