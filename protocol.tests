@@ -90,6 +90,21 @@ test "a sheet that narrows another has the tightest limits of both" {
   expect fields_of<Small>.map(field => field.default) == [none, some(0)]
 }
 
+type Several = Pitfall where 2 < it.ants
+type Looser = Several where 1 <= it.ants
+
+test "a narrowing can raise a minimum, and never lowers one" {
+  expect limits_of<Several>() == [("ants", 3, 255), ("bees", 0, 99)]
+  expect limits_of<Looser>() == limits_of<Several>()
+}
+
+data Alike { ant: u8, ants: u8, ants_2: u8 } where ants <= 9
+type AlikeNarrowed = Alike where it.ants_2 <= 7
+
+test "a limit doesn't reach a field with a similar name" {
+  expect limits_of<AlikeNarrowed>() == [("ant", 0, 255), ("ants", 0, 9), ("ants_2", 0, 7)]
+}
+
 type Completed = NoMaximum where it.bees <= 9
 type Incomplete = NoMaximum where it.ants <= 9
 
