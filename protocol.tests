@@ -99,10 +99,10 @@ test "a narrowing can raise a minimum, and never lowers one" {
 }
 
 data Alike { ant: u8, ants: u8, ants_2: u8 } where ants <= 9
-type AlikeNarrowed = Alike where it.ants_2 <= 7
+type AlikeNarrowed = Alike where it.ants_2 <= 70
 
 test "a limit doesn't reach a field with a similar name" {
-  expect limits_of<AlikeNarrowed>() == [("ant", 0, 255), ("ants", 0, 9), ("ants_2", 0, 7)]
+  expect limits_of<AlikeNarrowed>() == [("ant", 0, 255), ("ants", 0, 9), ("ants_2", 0, 70)]
 }
 
 type Completed = NoMaximum where it.bees <= 9
