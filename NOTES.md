@@ -12,9 +12,11 @@
 1. A sheet with any count over its declared maximum adds nothing to any total. It's never cut down
    to fit.
 2. Every sheet that I submit is either aggregated or held back, and never both.
-3. Every held-back sheet is listed with each field and limit that it broke.
+3. Every held-back sheet is listed with each field and limit that it broke, and with each of its
+   other problems, once.
 4. A sheet with nothing wrong is added in full to its own site and season, and to no other.
-5. The limit that's enforced is the one that my sheet's type declares.
+5. The limit that's enforced is the one that my sheet's type declares, even if that type narrows
+   another. If a limit is missing or can't be read, my program doesn't build.
 6. A richness curve never decreases, gives 1 at one individual when any were caught, and equals the
    observed species count at the full total.
 7. Each point of a curve is the expected number of species in a random subsample of that size.

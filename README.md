@@ -78,14 +78,24 @@ write its limits as plain decimal numbers, and can't name a constant.
 These hold for any list of fields and limits, and for every call that returns.
 - A sheet with a count over its maximum changes no total.
 - Every submitted sheet is in exactly one place: held back, or in one site and season.
-- A sheet is held back exactly when it has one of the faults above. It's kept as it was submitted,
-  with each field and limit that it broke, and with no problem that it doesn't have.
-- Any other sheet is added in full to its own site and season, and changes no other.
-- A curve never decreases, is exactly 1 at one individual when any were caught, and is exactly the
-  number of species caught at the full total. `expected_species` gives the same points.
+- A sheet is held back exactly when it has one of the faults above, and is kept as it was submitted.
+  Each limit that it broke, each blank box with no default and each unknown name is listed, once,
+  and nothing else is. The limit of 10¹² is only listed for a sheet that has no other fault.
+- Any other sheet is added in full to its own site and season, and changes no other. `total_of`
+  goes up by exactly the count that's written for that species.
+- A curve has a point for each n from 0 to `individuals()`. It never decreases, is exactly 1 at one
+  individual when any were caught, and ends at exactly `observed_species()`, which is the number of
+  species whose total isn't 0. `expected_species` gives the same points.
 - Each point is within 0.000001 of Hurlbert's formula for drawing without replacement, if the
   protocol has at most 500,000 species.
+- `curve` and `expected_species` never overflow or panic, and nor does `submit` for a survey's first
+  2⁶³ − 1 sheets. That doesn't cover running out of memory, as the curve of a huge catch would.
 
-Reading the fields and limits from a sheet type is only tested. So are the wording of problems,
-`total_of`, and the agreement of Hurlbert's formula with averaging over every subsample. Overflow in
-the arithmetic is checked at run time, and tested on a catch of 10¹².
+The proofs start from the list of fields and limits. These are only tested:
+- Reading that list from a sheet type, including one that narrows another.
+- That a faulty sheet type stops your build. test/builds.sh tries that, and the examples above, in
+  a separate project.
+- The wording of problems, and the order of problems and of samples.
+- That Hurlbert's formula agrees with averaging over every subsample.
+
+The proofs also need the fields to have different names, which is checked when a survey is made.
