@@ -48,3 +48,12 @@ test "a sheet type that narrows another enforces its own maximum" {
   expect survey.held_back[0].problems == [:over_maximum("carabus", 8, 7)]
   expect survey.submit(sheet("fen", [("carabus", 7)])) == :aggregated
 }
+
+data Unbaited { carabus: u8 = 0, nebria: u8 = 0 }
+type Baited = Unbaited where it.carabus >= 1
+
+test "a blank box whose default doesn't fit is listed as blank" {
+  var survey = Survey.of<Baited>()
+  expect survey.submit(sheet("fen", [("nebria", 1)])) == :held_back
+  expect survey.held_back[0].problems == [:blank("carabus")]
+}
