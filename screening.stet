@@ -88,14 +88,15 @@ pub spec fn is_sound(fields: [Field], counts: Map<Text, Int>) -> Bool {
     }
 }
 
-// Whether a sheet really has this problem.
+// Whether a sheet really has this problem. A count that it quotes is on the sheet, and isn't a
+// default.
 pub spec fn is_true_of(problem: Problem, fields: [Field], counts: Map<Text, Int>) -> Bool {
   match problem {
     :over_maximum(name, count, maximum) => count > maximum and any field in fields {
-      field.name == name and field.maximum == maximum and written(field, counts) == count
+      field.name == name and field.maximum == maximum and counts.get(name) == count
     }
     :under_minimum(name, count, minimum) => count < minimum and any field in fields {
-      field.name == name and field.minimum == minimum and written(field, counts) == count
+      field.name == name and field.minimum == minimum and counts.get(name) == count
     }
     :blank(name) => any field in fields { field.name == name and written(field, counts) is none }
     :unknown_field(name) => counts.has(name) and every field in fields { field.name != name }
