@@ -13,7 +13,7 @@
    to fit.
 2. Every sheet that I submit is either aggregated or held back, and never both.
 3. Every held-back sheet is listed with each field and limit that it broke, and with each of its
-   other problems, once.
+   other problems, once. A count that's quoted there is one that's written on the sheet.
 4. A sheet with nothing wrong is added in full to its own site and season, and to no other.
 5. The limit that's enforced is the one that my sheet's type declares, even if that type narrows
    another. If a limit is missing or can't be read, my program doesn't build.
@@ -23,8 +23,6 @@
 
 ## Other rules
 - A sheet type stops its user's build if it's a tuple, or if no count fits one of its boxes.
-- A default has to fit its box too. If a narrower sheet type rules it out, a blank there holds the
-  sheet back.
 - Sites, seasons and field names are compared exactly, so "Fen" and "fen" are different sites.
 - Samples are listed in the order of their first aggregated sheet. A site and season whose sheets
   were all held back has no sample.

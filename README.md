@@ -59,7 +59,8 @@ a million individuals of 200 species, that's about a second.
 ## Declaring a sheet
 A maximum can come from the field's type, from a `where` on the record, or from a narrow integer
 type such as `u8`. The tightest one applies. `Int`, `u64`, `Size` and `SafeInt` have no maximum of
-their own. A field that isn't a count needs a default and a `skip`.
+their own. A default that's outside its box's limits counts as no default, so that box has to be
+filled in. A field that isn't a count needs a default and a `skip`.
 
 ```stet
 import field/traptally { Sheet }
@@ -80,7 +81,8 @@ These hold for any list of fields and limits, and for every call that returns.
 - Every submitted sheet is in exactly one place: held back, or in one site and season.
 - A sheet is held back exactly when it has one of the faults above, and is kept as it was submitted.
   Each limit that it broke, each blank box with no default and each unknown name is listed, once,
-  and nothing else is. The limit of 10¹² is only listed for a sheet that has no other fault.
+  and nothing else is. A count that's quoted is the one on the sheet. The limit of 10¹² is only
+  listed for a sheet that has no other fault.
 - Any other sheet is added in full to its own site and season, and changes no other. `total_of`
   goes up by exactly the count that's written for that species.
 - A curve has a point for each n from 0 to `individuals()`. It never decreases, is exactly 1 at one

@@ -5,7 +5,7 @@ import ./narrowing { ranges_in }
 // One species' box on a sheet. Both limits are inclusive. If there's a `default`, the box may be
 // left blank, and then stands for that count.
 pub data Field { name: Text, minimum: Int, maximum: Int, default: Int? = none }
-  where 0 <= minimum <= maximum
+  where 0 <= minimum <= maximum, if default is some(count) { minimum <= count <= maximum }
 
 pub fn has_distinct_names(fields: [Field]) -> Bool {
   every i, field in fields {
@@ -54,7 +54,14 @@ fn Declared.to_field(self) -> Field fails Refused {
     }
   }
 
-  Field { name: @name, minimum: @limits.minimum, maximum, default: @default }
+  // A blank can't stand for a count that the limits rule out, so then the box has to be filled in.
+  fits = @default is some(count) and @limits.minimum <= count <= maximum
+  Field {
+    name: @name,
+    minimum: @limits.minimum,
+    maximum,
+    default: if fits { @default } else { none },
+  }
 }
 
 fn narrow(edit counts: List<Declared>, range: Range) {

@@ -48,6 +48,13 @@ test "a field's default is kept" {
   expect fields_of<Defaults>.map(field => field.default) == [none, some(0), some(3)]
 }
 
+data Misfits { under: u8 = 1, lowest: u8 = 2, highest: u8 = 5, over: u8 = 6, negative: i8 = -1 }
+  where 2 <= under <= 5, 2 <= lowest <= 5, 2 <= highest <= 5, 2 <= over <= 5
+
+test "a default that doesn't fit its box is left out" {
+  expect fields_of<Misfits>.map(field => field.default) == [none, some(2), some(5), none, none]
+}
+
 data EveryKind {
   a: u8 = 1,
   b: u16 = 2,

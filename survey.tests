@@ -66,7 +66,7 @@ test "a blank box counts as its default, which has to fit too" {
   blank = sheet("fen", "spring", [("ants", 1)])
   expect usual.submit(blank) == :aggregated and usual.totals("fen", "spring") == [1, 8]
   expect scarce.submit(blank) == :held_back
-  expect scarce.held_back[0].problems == [:over_maximum("bees", 8, 7)]
+  expect scarce.held_back[0].problems == [:blank("bees")]
 }
 
 data Vast { ants: Int, bees: Int } where ants < 1 << 62, bees <= 9_223_372_036_854_775_807
