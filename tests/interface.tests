@@ -57,3 +57,9 @@ test "a blank box whose default doesn't fit is listed as blank" {
   expect survey.submit(sheet("fen", [("nebria", 1)])) == :held_back
   expect survey.held_back[0].problems == [:blank("carabus")]
 }
+
+type Joined = Wide where 1 <= it.carabus and it.carabus <= 7
+
+test "a sheet type that narrows another can join its limits with `and`" {
+  expect Survey.of<Joined>().fields.map(field => (field.minimum, field.maximum)) == [(1, 7)]
+}
