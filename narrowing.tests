@@ -47,6 +47,45 @@ test "a chain gives both of its limits" {
     == [false, true, true, false]
 }
 
+type Species = ants | sandflies
+type Near = Int where -3 <= it <= 9
+type Gap = Int where 0 <= it <= 2
+
+// One comparison of a count with a number, and how it's written.
+data Comparison {
+  species: Species,
+  operator: Operator,
+  limit: Near,
+  is_field_first: Bool,
+  has_parentheses: Bool,
+  spaces_before: Gap,
+  spaces_after: Gap,
+}
+
+fn Comparison.source(self) -> Text {
+  field = "it.{@species.name}"
+  operator = " ".repeat(@spaces_before) + @operator.text + " ".repeat(@spaces_after)
+  bare = if @is_field_first { "{field}{operator}{@limit}" } else { "{@limit}{operator}{field}" }
+  if @has_parentheses { "({bare})" } else { bare }
+}
+
+fn Comparison.holds(self, count: Int) -> Bool {
+  if @is_field_first { @operator.holds(count, @limit) } else { @operator.holds(@limit, count) }
+}
+
+type Comparisons = List<Comparison> where 1 <= it.size <= 4
+
+test "plain limits are read however they're spaced, bracketed or joined" (all: Comparisons) {
+  ranges = ranges_in(all.map(comparison => comparison.source()).join(" and "))
+    else panic("it should be understood")
+  for species in Species.all {
+    for count in -4..=10 {
+      expect ranges.all(range => range.part != species.name or is_inside(range, count))
+        == all.all(comparison => comparison.species != species or comparison.holds(count))
+    }
+  }
+}
+
 test "anything else is left unread" {
   condition = each(
     "",
