@@ -47,6 +47,12 @@ test "a chain gives both of its limits" {
     == [false, true, true, false]
 }
 
+test "parentheses may go around several chains" {
+  expect [0, 1, 5, 6].map(
+    ants => allows("((1 <= it.ants < 9)and(it.ants<=5)) and 0 <= it.ants", ants)
+  ) == [false, true, true, false]
+}
+
 type Species = ants | sandflies
 type Near = Int where -3 <= it <= 9
 type Gap = Int where 0 <= it <= 2
@@ -105,6 +111,19 @@ test "anything else is left unread" {
     "it.ants <= 0x10",
     "it.ants <= 18_000_000_000_000_000_000",
     "1 <= 7",
+    "()",
+    ")(",
+    "it.ants<=7-1",
+    "it.ants-1<=7",
+    "it.ants<<1<=7",
+    "it.ants <= 7 and",
+    "it.ants <= 7 and is_wet",
+    "it.ants <= 7 and it.bees <= 7 or it.moths <= 7",
+    "not (it.ants <= 7 and it.bees <= 7)",
+    "(it.ants <= 7) == (1 <= it.bees)",
+    "(it.ants <= 7 and it.bees <= 7) == (it.moths <= 7 and it.flies <= 7)",
+    "it.is_valid(1 <= it.ants and it.ants <= 7)",
+    `it.trap == "1 and it.ants <= 7 and 2"`,
   )
 
   expect ranges_in(condition) is none
