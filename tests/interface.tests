@@ -63,3 +63,9 @@ type Joined = Wide where 1 <= it.carabus and it.carabus <= 7
 test "a sheet type that narrows another can join its limits with `and`" {
   expect Survey.of<Joined>().fields.map(field => (field.minimum, field.maximum)) == [(1, 7)]
 }
+
+data ForJavaScript { carabus: WideInt } where carabus <= 99
+
+test "a WideInt can be given a maximum" {
+  expect Survey.of<ForJavaScript>().fields[0].maximum == 99
+}
