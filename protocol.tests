@@ -55,6 +55,7 @@ test "a default that doesn't fit its box is left out" {
   expect fields_of<Misfits>.map(field => field.default) == [none, some(2), some(5), none, none]
 }
 
+// Every integer type of the language and its prelude.
 data EveryKind {
   a: u8 = 1,
   b: u16 = 2,
@@ -65,11 +66,29 @@ data EveryKind {
   g: i32 = 7,
   h: Size = 8,
   i: SafeInt = 9,
-} where d <= 99, h <= 99, i <= 99
+  j: WideInt = 10,
+  k: i128 = 11,
+  l: Ascii = 12,
+  m: Int = 13,
+} where d <= 99, h <= 99, i <= 99, j <= 99, k <= 99, m <= 99
 
 test "every kind of count keeps its default, and has a minimum of 0" {
-  expect fields_of<EveryKind>.map(field => field.default else -1) == [1, 2, 3, 4, 5, 6, 7, 8, 9]
+  expect fields_of<EveryKind>.map(field => field.default else -1) == [1, 2, 3, 4, 5, 6, 7, 8, 9, 10, 11, 12, 13]
   expect fields_of<EveryKind>.all(field => field.minimum == 0)
+}
+
+data Lone<C> { ants: C }
+
+test "no wide integer type is a maximum in itself" {
+  refusal = each(
+    refusal_of<Lone<Int>>(),
+    refusal_of<Lone<u64>>(),
+    refusal_of<Lone<i128>>(),
+    refusal_of<Lone<Size>>(),
+    refusal_of<Lone<SafeInt>>(),
+    refusal_of<Lone<WideInt>>(),
+  )
+  expect refusal == "Lone.ants doesn't declare the most that its box can hold."
 }
 
 data Open { ants: u8, bees: u8 } where 2 < ants < 9, 9 > bees, 2 <= bees
