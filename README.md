@@ -58,9 +58,9 @@ a million individuals of 200 species, that's about a second.
 
 ## Declaring a sheet
 A maximum can come from the field's type, from a `where` on the record, or from a narrow integer
-type such as `u8`. The tightest one applies. `Int`, `u64`, `Size` and `SafeInt` have no maximum of
-their own. A default that's outside its box's limits counts as no default, so that box has to be
-filled in. A field that isn't a count needs a default and a `skip`.
+type such as `u8`. The tightest one applies. `Int`, `u64`, `i128`, `Size`, `SafeInt` and `WideInt`
+have no maximum of their own. A default that's outside its box's limits counts as no default, so
+that box has to be filled in. A field that isn't a count needs a default and a `skip`.
 
 ```stet
 import field/traptally { Sheet }

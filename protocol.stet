@@ -151,8 +151,8 @@ every wrapper of Count is Count {
   }
 }
 
-// These types say nothing about the size of a box. Size and SafeInt do have a `where`, but it's
-// about what a machine can hold, so they need lines to keep it from being read as a maximum.
+// These types say nothing about the size of a box. Size, SafeInt and WideInt do have a `where`, but
+// it's about what a machine can hold, so they need lines to keep it from being read as a limit.
 Int is Count {
   fn declared_limits() -> Limits { Limits { maximum: none } }
   fn as_int(self) -> Int { Int(self) }
@@ -163,12 +163,22 @@ u64 is Count {
   fn as_int(self) -> Int { Int(self) }
 }
 
+i128 is Count {
+  fn declared_limits() -> Limits { Limits { maximum: none } }
+  fn as_int(self) -> Int { Int(self) }
+}
+
 Size is Count {
   fn declared_limits() -> Limits { Limits { maximum: none } }
   fn as_int(self) -> Int { Int(self) }
 }
 
 SafeInt is Count {
+  fn declared_limits() -> Limits { Limits { maximum: none } }
+  fn as_int(self) -> Int { Int(self) }
+}
+
+WideInt is Count {
   fn declared_limits() -> Limits { Limits { maximum: none } }
   fn as_int(self) -> Int { Int(self) }
 }

@@ -73,7 +73,8 @@ data EveryKind {
 } where d <= 99, h <= 99, i <= 99, j <= 99, k <= 99, m <= 99
 
 test "every kind of count keeps its default, and has a minimum of 0" {
-  expect fields_of<EveryKind>.map(field => field.default else -1) == [1, 2, 3, 4, 5, 6, 7, 8, 9, 10, 11, 12, 13]
+  expect fields_of<EveryKind>.map(field => field.default else -1)
+    == [1, 2, 3, 4, 5, 6, 7, 8, 9, 10, 11, 12, 13]
   expect fields_of<EveryKind>.all(field => field.minimum == 0)
 }
 
