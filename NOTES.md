@@ -5,8 +5,22 @@
   the sheet is held back, unless the protocol gives that field a default, such as `= 0`.
 - **What if the same paper sheet is submitted twice?** The spec gives sheets no identity, so each
   submission counts as a sheet of its own. A corrected copy of a held-back sheet is aggregated, and
-  the faulty copy stays on the list.
+  the faulty copy stays on the list. A sound sheet that's submitted twice is counted twice, with no
+  warning. Treating its label as an identity would catch that.
+- **What if one species is copied twice on a sheet?** A transcript's counts are a Map, so the
+  package sees just one of them. `Map.of_pairs` keeps the last, so carabus 488 and then carabus 2 is
+  aggregated as 2. Taking a list of counts would let the package hold that sheet back, but would
+  change every caller.
 - **What is a season?** The spec doesn't define one, so it's a name that the caller gives.
+- **Should "Fen" and "fen " be one site?** Sites, seasons and field names are compared exactly, so a
+  slip in a site or a season starts a sample of its own, with no warning. A survey could be given
+  its sites and seasons, and hold back the rest.
+- **Is 10¹² individuals the right limit for a site and season?** It's what the arithmetic has room
+  for, but a curve takes 8 GB for each 10⁹. If a box is as wide as a `u32`, one slip can be
+  aggregated and leave a curve too large for memory. A lower limit would hold that sheet back.
+- **Should more kinds of condition be allowed on a sheet type?** One that can't be read as a range
+  stops the build, even if it's only about a skipped field, as `collector != ""` is. So does a named
+  constant in a type that narrows another. Ignoring such a condition could hide a maximum.
 
 ## Rules that must always hold
 1. A sheet with any count over its declared maximum adds nothing to any total. It's never cut down
@@ -23,7 +37,6 @@
 
 ## Other rules
 - A sheet type stops its user's build if it's a tuple, or if no count fits one of its boxes.
-- Sites, seasons and field names are compared exactly, so "Fen" and "fen" are different sites.
 - Samples are listed in the order of their first aggregated sheet. A site and season whose sheets
   were all held back has no sample.
 - A sheet of zeros is aggregated, and a sample with no individuals has the curve `[0]`.

@@ -53,8 +53,12 @@ negative or under a declared minimum, a blank box with no default, or a name tha
 also held back if it would take its site and season past 10¹² individuals, the most that the
 arithmetic has room for.
 
+The counts are a Map, so the package can't see a species that was copied twice, and `Map.of_pairs`
+keeps only its last count. If your input can repeat a name, check for that as you build the Map.
+
 A curve takes time in proportion to individuals times species, and 8 bytes for each individual. For
-a million individuals of 200 species, that's about a second.
+a million individuals of 200 species, that's a second or two. `expected_species(n)` needs little
+memory, but takes nearly as long as the curve up to n. So for many points, call `curve` once.
 
 ## Declaring a sheet
 A maximum can come from the field's type, from a `where` on the record, or from a narrow integer
