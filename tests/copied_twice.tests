@@ -1,0 +1,48 @@
+// Submits species and sheets that were copied twice, in the way that README.md shows.
+import traptally { Survey, Transcript }
+
+type TwoDigits = Int where 0 <= it <= 99
+
+data Pitfall { carabus: TwoDigits, nebria: TwoDigits, cychrus: TwoDigits = 0 }
+
+fn sheet(label: Str, counts: [(Text, Int)]) -> Transcript {
+  Transcript { label, site: "fen", season: "spring", counts: Map.of_pairs(counts) }
+}
+
+// Returns each held-back sheet's number, with its problems in words.
+fn listed(survey: Survey) -> List<(Int, List<Text>)> {
+  survey.held_back.map(held => (held.number, held.problems.map(problem => "{problem}")))
+}
+
+test "a count that fits doesn't hide an earlier one that's over its maximum" {
+  var survey = Survey.of<Pitfall>()
+  slip = sheet("week 18", [("carabus", 488), ("nebria", 25), ("carabus", 2)])
+  expect survey.submit(slip) == :held_back and survey.samples.is_empty()
+  expect listed(survey)
+    == [(0, ["carabus is written more than once", "carabus is 488, over its maximum of 99"])]
+}
+
+test "a species that's written twice is held back, even if its counts fit or are equal" {
+  var survey = Survey.of<Pitfall>()
+  expect survey.submit(sheet("week 18", [("carabus", 5), ("nebria", 1), ("carabus", 5)]))
+    == :held_back
+  expect survey.submit(sheet("week 19", [("carabus", 61), ("nebria", 30), ("carabus", 1)]))
+    == :held_back
+
+  expect survey.samples.is_empty()
+  expect listed(survey)
+    == [(0, ["carabus is written more than once"]), (1, ["carabus is written more than once"])]
+}
+
+test "a sheet with repeats has each problem listed once, in the protocol's order" {
+  var survey = Survey.of<Pitfall>()
+  slip = sheet("week 18", [("zz", 1), ("nebria", 100), ("zz", 2), ("nebria", -1), ("nebria", 100)])
+  expect survey.submit(slip) == :held_back
+  expect survey.held_back[0].problems.map(problem => "{problem}") == [
+    "carabus is blank",
+    "nebria is written more than once",
+    "nebria is 100, over its maximum of 99",
+    "nebria is -1, under its minimum of 0",
+    "zz isn't a field of this protocol",
+  ]
+}
