@@ -46,3 +46,60 @@ test "a sheet with repeats has each problem listed once, in the protocol's order
     "zz isn't a field of this protocol",
   ]
 }
+
+// There are few names and counts, so that they often repeat. The last two names aren't fields.
+type Name = carabus | nebria | cychrus | zz | yy
+
+table Count | value: Int {
+  negative  | -1
+  zero      | 0
+  few       | 7
+  full      | 99
+  over      | 100
+  far       | 488
+}
+
+// A slow model of the problems that a sheet's counts have, in the order that they're listed.
+fn expected_problems(copied: [(Name, Count)]) -> List<Text> {
+  var lines = List<Text>()
+  for field in [Name.carabus, :nebria, :cychrus] {
+    counts = copied.filter(((name, _)) => name == field).map(((_, count)) => count.value)
+    if counts.is_empty() and field != :cychrus { lines.push("{field} is blank") }
+    if counts.size > 1 { lines.push("{field} is written more than once") }
+    for count in counts {
+      if count > 99 {
+        lines.push_unique("{field} is {count}, over its maximum of 99")
+      }
+
+      if count < 0 {
+        lines.push_unique("{field} is {count}, under its minimum of 0")
+      }
+    }
+  }
+
+  for (name, _) in copied {
+    if name is :zz | :yy { lines.push_unique("{name} isn't a field of this protocol") }
+  }
+
+  lines
+}
+
+test "no count is lost, whatever is copied" (drawn: List<(Name, Count)>, is_filled_in: Bool) {
+  // Few sheets would be sound without a start that fills in the boxes.
+  var copied = List<(Name, Count)>()
+  if is_filled_in { copied = [(:nebria, :few), (:carabus, :full)] }
+  copied.extend(drawn)
+
+  var survey = Survey.of<Pitfall>()
+  counts = copied.map(((name, count)) => (Text(name.name), count.value))
+  outcome = survey.submit(sheet("week 18", counts))
+  if survey.sample("fen", "spring") is some(sample) {
+    expect outcome == :aggregated and survey.held_back.is_empty()
+    expect sample.individuals() == counts.sum(((_, count)) => count)
+    for (name, count) in counts { expect sample.total_of(name) == count }
+    expect expected_problems(copied) == []
+  } else {
+    expect outcome == :held_back and expected_problems(copied) != []
+    expect listed(survey) == [(0, expected_problems(copied))]
+  }
+}
