@@ -7,10 +7,6 @@
   submission counts as a sheet of its own. A corrected copy of a held-back sheet is aggregated, and
   the faulty copy stays on the list. A sound sheet that's submitted twice is counted twice, with no
   warning. Treating its label as an identity would catch that.
-- **What if one species is copied twice on a sheet?** A transcript's counts are a Map, so the
-  package sees just one of them. `Map.of_pairs` keeps the last, so carabus 488 and then carabus 2 is
-  aggregated as 2. Taking a list of counts would let the package hold that sheet back, but would
-  change every caller.
 - **What is a season?** The spec doesn't define one, so it's a name that the caller gives.
 - **Should "Fen" and "fen " be one site?** Sites, seasons and field names are compared exactly, so a
   slip in a site or a season starts a sample of its own, with no warning. A survey could be given
@@ -23,8 +19,8 @@
   constant in a type that narrows another. Ignoring such a condition could hide a maximum.
 
 ## Rules that must always hold
-1. A sheet with any count over its declared maximum adds nothing to any total. It's never cut down
-   to fit.
+1. A sheet with any count over its declared maximum adds nothing to any total, even if that species
+   is written again with a count that fits. It's never cut down to fit.
 2. Every sheet that I submit is either aggregated or held back, and never both.
 3. Every held-back sheet is listed with each field and limit that it broke, and with each of its
    other problems, once. A count that's quoted there is one that's written on the sheet.
@@ -40,6 +36,8 @@
 - Samples are listed in the order of their first aggregated sheet. A site and season whose sheets
   were all held back has no sample.
 - A sheet of zeros is aggregated, and a sample with no individuals has the curve `[0]`.
-- A sheet's problems are listed in the order of the protocol's fields, and then its unknown names.
+- A sheet's problems are listed in the order of the protocol's fields, and then its unknown names as
+  first written. A repeated species comes before its counts that break a limit, which are in the
+  order written. A repeated unknown name is only listed as unknown.
 - A sheet that would take a sample past 10¹² individuals is listed with that limit and no field,
   since no one box is at fault.

@@ -14,7 +14,7 @@ type TwoDigits = Int where 0 <= it <= 99
 data Pitfall { carabus: TwoDigits, nebria: TwoDigits, cychrus: TwoDigits = 0 }
 
 fn sheet(label: Str, counts: [(Text, Int)]) -> Transcript {
-  Transcript { label, site: "fen", season: "spring", counts: Map.of_pairs(counts) }
+  Transcript { label, site: "fen", season: "spring", counts }
 }
 
 fn main() {
@@ -47,14 +47,14 @@ demo/main.stet goes on to compare two sites at the same number of individuals.
 | `sample.curve()` | The expected number of species at index n, for n from 0 to the whole catch, to six decimal places. |
 | `sample.expected_species(n)` | One point of the curve, or none if n is negative or more than the catch. |
 
-A sheet is submitted as a `Transcript`, with its counts by field name, because a value of the sheet
-type couldn't hold an overflowing count. Besides an overflow, a sheet is held back for a count that's
-negative or under a declared minimum, a blank box with no default, or a name that isn't a field. It's
-also held back if it would take its site and season past 10¹² individuals, the most that the
-arithmetic has room for.
+A sheet is submitted as a `Transcript`, because a value of the sheet type couldn't hold an
+overflowing count. Give it each name and count as it was copied, in order, repeats and all. Don't
+pass them through a Map, which would lose a repeat before the package could see it.
 
-The counts are a Map, so the package can't see a species that was copied twice, and `Map.of_pairs`
-keeps only its last count. If your input can repeat a name, check for that as you build the Map.
+Besides an overflow, a sheet is held back for a count that's negative or under a declared minimum, a
+species that's written more than once (even with equal counts), a blank box with no default, or a
+name that isn't a field. It's also held back if it would take its site and season past 10¹²
+individuals, the most that the arithmetic has room for.
 
 A curve takes time in proportion to individuals times species, and 8 bytes for each individual. For
 a million individuals of 200 species, that's a second or two. `expected_species(n)` needs little
@@ -81,12 +81,13 @@ write its limits as plain decimal numbers, and can't name a constant.
 
 ## What's proved
 These hold for any list of fields and limits, and for every call that returns.
-- A sheet with a count over its maximum changes no total.
+- A sheet with a count over its maximum changes no total, even if that species is written again
+  with a count that fits.
 - Every submitted sheet is in exactly one place: held back, or in one site and season.
 - A sheet is held back exactly when it has one of the faults above, and is kept as it was submitted.
-  Each limit that it broke, each blank box with no default and each unknown name is listed, once,
-  and nothing else is. A count that's quoted is the one on the sheet. The limit of 10¹² is only
-  listed for a sheet that has no other fault.
+  Each count that broke a limit, each repeated species, each blank box with no default and each
+  unknown name is listed, once, and nothing else is. A count that's quoted is on the sheet. The
+  limit of 10¹² is only listed for a sheet that has no other fault.
 - Any other sheet is added in full to its own site and season, and changes no other. `total_of`
   goes up by exactly the count that's written for that species.
 - A curve has a point for each n from 0 to `individuals()`. It never decreases, is exactly 1 at one

@@ -3,10 +3,10 @@ import ./survey { Survey, Transcript }
 
 // Each count that's written on an aggregated sheet shows up whole under that species' name, and
 // no count on a held-back sheet shows up at all.
-pub fn count_is_whole_or_absent(take survey: Survey, sheet: Transcript, species: Str) -> Bool {
+pub fn count_is_whole_or_absent(take survey: Survey, sheet: Transcript, at: Int) -> Bool {
   claim result
 
-  count = sheet.counts.get(species) else return true
+  (species, count) = sheet.counts.get(at) else return true
   before = total_in(survey, sheet, species)
   var after = take survey
   added = if after.submit(sheet) == :aggregated { count } else { 0 }

@@ -4,7 +4,7 @@ const fields: List<Field> = [
   Field { name: "moths", minimum: 0, maximum: 5, default: 0 },
 ]
 
-fn problems(counts: [(Text, Int)]) -> List<Problem> { problems_with(fields, Map.of_pairs(counts)) }
+fn problems(counts: [(Text, Int)]) -> List<Problem> { problems_with(fields, counts) }
 
 test "a count at either limit is fine" {
   expect problems([("ants", each(0, 99)), ("bees", each(1, 9)), ("moths", each(0, 5))]) == []
@@ -38,26 +38,22 @@ type Name = ants | bees | moths | wasps | flies
 type Near = Int where -1 <= it <= 11
 
 test "a sheet has exactly these problems, in this order" (boxes: List<(Name, Near)>) {
-  counts = Map.of(boxes, ((name, count)) => (Text(name.name), Int(count)))
+  counts = boxes.map(((name, count)) => (Text(name.name), Int(count)))
 
   var expected = List<Problem>()
-  match counts.get("ants") {
-    none => expected.push(:blank("ants"))
-    some(-1) => expected.push(:under_minimum("ants", -1, 0))
-    else => {}
-  }
+  for (box, minimum, maximum) in [(Name.ants, 0, 99), (:bees, 1, 9), (:moths, 0, 5)] {
+    in_box = boxes.filter(((name, _)) => name == box)
+    if in_box.is_empty() and box != :moths { expected.push(:blank(box.name)) }
+    if in_box.size > 1 { expected.push(:repeated_field(box.name)) }
+    for (_, count) in in_box {
+      if count < minimum {
+        expected.push_unique(:under_minimum(box.name, count, minimum))
+      }
 
-  match counts.get("bees") {
-    none => expected.push(:blank("bees"))
-    some(count) if count < 1 => expected.push(:under_minimum("bees", count, 1))
-    some(count) if count > 9 => expected.push(:over_maximum("bees", count, 9))
-    else => {}
-  }
-
-  match counts.get("moths") {
-    some(-1) => expected.push(:under_minimum("moths", -1, 0))
-    some(count) if count > 5 => expected.push(:over_maximum("moths", count, 5))
-    else => {}
+      if count > maximum {
+        expected.push_unique(:over_maximum(box.name, count, maximum))
+      }
+    }
   }
 
   for (name, _) in boxes {

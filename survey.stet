@@ -4,12 +4,13 @@ import ./rarefaction { max_individuals }
 import ./sample { Sample }
 import ./screening {
   Problem, counts_in_order, is_sound, is_true_of, lists_blanks_and_unknowns, lists_broken_limits,
-  lists_each_once, problems_with, written,
+  lists_each_once, lists_repeats, problems_with, written,
 }
 
-// A sheet as it was copied, with its counts by field name. It isn't a value of the protocol's sheet
-// type, because that type can't hold a count that's too large. The label is only for people.
-pub data Transcript { label: Text, site: Text, season: Text, counts: Map<Text, Int> }
+// A sheet as it was copied, with each name and count in the order written. It isn't a value of the
+// protocol's sheet type, because that type can't hold a count that's too large, or a name that's
+// written twice. The label is only for people.
+pub data Transcript { label: Text, site: Text, season: Text, counts: List<(Text, Int)> }
 
 // Sheets are numbered from 0, in the order that they're submitted.
 pub data HeldBack { number: Int, sheet: Transcript, problems: List<Problem> }
@@ -64,8 +65,8 @@ pub fn Survey.submit(edit self, take sheet: Transcript) -> Outcome {
 
   // A count over its maximum never reaches a total, in whole or in part.
   claim every field in @fields {
-    if (old sheet.counts).get(field.name) is some(count) and count > field.maximum {
-      identical(@samples, old @samples)
+    every (name, count) in old sheet.counts {
+      if name == field.name and count > field.maximum { identical(@samples, old @samples) }
     }
   }
 
@@ -119,7 +120,7 @@ fn stays_in_limit(so_far: Int, counts: [Int]) -> Bool {
 
 // The claims are written in terms of these definitions.
 
-spec fn has_room(sample: Sample?, fields: [Field], counts: Map<Text, Int>) -> Bool {
+spec fn has_room(sample: Sample?, fields: [Field], counts: [(Text, Int)]) -> Bool {
   so_far = if sample is some(found) { found.totals.sum() } else { 0 }
   so_far + fields.sum(field => written(field, counts) else 0) <= 1_000_000_000_000
 }
@@ -129,7 +130,7 @@ spec fn is_added(
   after: Sample,
   number: Int,
   fields: [Field],
-  counts: Map<Text, Int>,
+  counts: [(Text, Int)],
 ) -> Bool {
   after.sheets == (if before is some(found) { found.sheets + [number] } else { [number] })
     and every at, field in fields {
@@ -150,6 +151,7 @@ spec fn is_explained(held: HeldBack, fields: [Field]) -> Bool {
   not held.problems.is_empty()
     and (every problem in held.problems { is_true_of(problem, fields, counts) })
     and lists_broken_limits(held.problems, fields, counts)
+    and lists_repeats(held.problems, fields, counts)
     and lists_blanks_and_unknowns(held.problems, fields, counts)
     and lists_each_once(held.problems)
 }

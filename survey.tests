@@ -3,7 +3,7 @@ type Digit = Int where 0 <= it <= 9
 data Pitfall { ants: Int, bees: Digit, moths: Digit = 0 } where 0 <= ants <= 99
 
 fn sheet(site: Str, season: Str, counts: [(Text, Int)]) -> Transcript {
-  Transcript { label: "trap 1", site, season, counts: Map.of_pairs(counts) }
+  Transcript { label: "trap 1", site, season, counts }
 }
 
 fn Survey.totals(self, site: Str, season: Str) -> List<Int>? { @sample(site, season)?.totals }

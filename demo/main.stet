@@ -8,7 +8,7 @@ type TwoDigits = Int where 0 <= it <= 99
 data Pitfall { carabus: TwoDigits, nebria: TwoDigits, loricera: Digit = 0, cychrus: Digit = 0 }
 
 fn sheet(label: Str, site: Str, counts: [(Text, Int)]) -> Transcript {
-  Transcript { label, site, season: "spring", counts: Map.of_pairs(counts) }
+  Transcript { label, site, season: "spring", counts }
 }
 
 fn report() -> List<Text> {

@@ -8,11 +8,11 @@ data Pitfall { common: Count, scarce: Count, single: Count, absent: Count = 0 }
 fn main() {
   var survey = Survey.of<Pitfall>()
   for number in 0..1_000_000 {
-    counts = Map<Text, Int>.of_pairs([
+    counts: List<(Text, Int)> = [
       ("common", if number % 10 == 9 { 100 } else { 4 }),
       ("scarce", if number % 1000 == 0 { 1 } else { 0 }),
       ("single", if number == 0 { 1 } else { 0 }),
-    ])
+    ]
 
     _ = survey.submit(Transcript { label: "{number}", site: "fen", season: "spring", counts })
   }

@@ -6,7 +6,7 @@ type TwoDigits = Int where 0 <= it <= 99
 data Pitfall { carabus: TwoDigits, nebria: TwoDigits, cychrus: TwoDigits = 0 }
 
 fn sheet(label: Str, counts: [(Text, Int)]) -> Transcript {
-  Transcript { label, site: "fen", season: "spring", counts: Map.of_pairs(counts) }
+  Transcript { label, site: "fen", season: "spring", counts }
 }
 
 // Returns each held-back sheet's number, with its problems in words.
@@ -20,6 +20,7 @@ test "a count that fits doesn't hide an earlier one that's over its maximum" {
   expect survey.submit(slip) == :held_back and survey.samples.is_empty()
   expect listed(survey)
     == [(0, ["carabus is written more than once", "carabus is 488, over its maximum of 99"])]
+  expect survey.held_back[0].sheet.counts == [("carabus", 488), ("nebria", 25), ("carabus", 2)]
 }
 
 test "a species that's written twice is held back, even if its counts fit or are equal" {

@@ -6,7 +6,7 @@ type TwoDigits = Int where 0 <= it <= 99
 data Pitfall { ants: TwoDigits, bees: TwoDigits = 0, moths: TwoDigits = 0 }
 
 fn sheet(site: Str, counts: [(Text, Int)]) -> Transcript {
-  Transcript { label: "trap 1", site, season: "spring", counts: Map.of_pairs(counts) }
+  Transcript { label: "trap 1", site, season: "spring", counts }
 }
 
 test "a curve comes from the accepted sheets alone" {
