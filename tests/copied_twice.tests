@@ -104,3 +104,62 @@ test "no count is lost, whatever is copied" (drawn: List<(Name, Count)>, is_fill
     expect listed(survey) == [(0, expected_problems(copied))]
   }
 }
+
+test "a sheet that's entered twice counts once" {
+  var survey = Survey.of<Pitfall>()
+  week_19 = sheet("week 19", [("carabus", 3), ("nebria", 9), ("cychrus", 2)])
+  expect survey.submit(sheet("week 18", [("carabus", 40), ("nebria", 1)])) == :aggregated
+  expect survey.submit(week_19) == :aggregated
+  expect survey.submit(week_19) == :held_back
+  expect listed(survey) == [(2, ["it repeats sheet 1"])]
+
+  fen = survey.sample("fen", "spring") else panic("two sheets were accepted")
+  expect fen.sheets == [0, 1] and fen.totals == [43, 10, 2]
+  expect fen.expected_species(10) == 2.224262
+}
+
+test "a held-back sheet doesn't use up its label, and a repeat is listed after other problems" {
+  var survey = Survey.of<Pitfall>()
+  for carabus in [488, 48, 100] {
+    _ = survey.submit(sheet("week 19", [("nebria", 25), ("carabus", carabus)]))
+  }
+
+  fen = survey.sample("fen", "spring") else panic("the corrected copy was accepted")
+  expect fen.sheets == [1] and fen.totals == [48, 25, 0]
+  expect listed(survey) == [
+    (0, ["carabus is 488, over its maximum of 99"]),
+    (2, ["carabus is 100, over its maximum of 99", "it repeats sheet 1"]),
+  ]
+}
+
+test "labels are compared exactly, within a site and season, and may be empty" {
+  var survey = Survey.of<Pitfall>()
+  headings = [
+    ("week 18", "fen", "spring"),
+    ("week 18", "wood", "spring"),
+    ("week 18", "fen", "summer"),
+    ("Week 18", "fen", "spring"),
+    ("", "fen", "spring"),
+    ("", "fen", "spring"),
+  ]
+  for (label, site, season) in headings {
+    _ = survey.submit(Transcript { label, site, season, counts: [("carabus", 1), ("nebria", 1)] })
+  }
+
+  expect listed(survey) == [(5, ["it repeats sheet 4"])]
+  expect survey.sample("fen", "spring")?.totals == [3, 3, 0]
+}
+
+data Vast { carabus: Int } where carabus <= 1_000_000_000_000
+
+test "the limit on individuals isn't listed for a repeat, and doesn't use up a label" {
+  var survey = Survey.of<Vast>()
+  expect survey.submit(sheet("a", [("carabus", 1_000_000_000_000)])) == :aggregated
+  expect survey.submit(sheet("a", [("carabus", 1)])) == :held_back
+  expect survey.submit(sheet("b", [("carabus", 1)])) == :held_back
+  expect survey.submit(sheet("b", [("carabus", 0)])) == :aggregated
+  expect listed(survey) == [
+    (1, ["it repeats sheet 0"]),
+    (2, ["its site and season would have over 1000000000000 individuals"]),
+  ]
+}
