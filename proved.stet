@@ -13,6 +13,22 @@ pub fn count_is_whole_or_absent(take survey: Survey, sheet: Transcript, at: Int)
   total_in(after, sheet, species) - before == added
 }
 
+// No two aggregated sheets have the same site, season and label, whatever comes between them.
+pub fn no_sheet_counts_twice(
+  take survey: Survey,
+  first: Transcript,
+  between: [Transcript],
+  last: Transcript,
+) -> Bool {
+  claim result
+
+  var after = take survey
+  if after.submit(first) == :held_back { return true }
+  for sheet in between { _ = after.submit(sheet) }
+  after.submit(last) == :held_back
+    or (last.site, last.season, last.label) != (first.site, first.season, first.label)
+}
+
 // No sheet can crash a survey, whatever is written on it, for as long as sheets can be numbered.
 pub fn submit_never_panics(edit survey: Survey, sheet: Transcript) {
   require survey.submitted < Int.max_value()

@@ -163,3 +163,45 @@ test "the limit on individuals isn't listed for a repeat, and doesn't use up a l
     (2, ["its site and season would have over 1000000000000 individuals"]),
   ]
 }
+
+// Sites, seasons and labels share these words, so that mixing them up would show.
+table Word | text: Str {
+  empty    | ""
+  lower    | "a"
+  upper    | "A"
+}
+
+data Entry { site: Word, season: Word, label: Word, carabus: Count }
+
+test "each paper sheet is counted once, from its first sound copy" (entries: List<Entry>) {
+  var survey = Survey.of<Pitfall>()
+  var counted = List<(Int, Entry)>(), held = List<(Int, List<Text>)>()
+
+  // The second pass makes sure that there are repeats.
+  for number, entry in entries + entries {
+    var problems = expected_problems([(:carabus, entry.carabus), (:nebria, :few)])
+    for (earlier, other) in counted {
+      if (other.site, other.season, other.label) == (entry.site, entry.season, entry.label) {
+        problems.push("it repeats sheet {earlier}")
+      }
+    }
+
+    outcome = survey.submit(Transcript {
+      label: entry.label.text,
+      site: entry.site.text,
+      season: entry.season.text,
+      counts: [("carabus", entry.carabus.value), ("nebria", 7)],
+    })
+
+    expect (outcome == :aggregated) == problems.is_empty()
+    if problems.is_empty() { counted.push((number, entry)) } else { held.push((number, problems)) }
+  }
+
+  expect listed(survey) == held
+  expect survey.samples.values().sum(sample => sample.sheets.size) == counted.size
+  for (site, season), sample in survey.samples {
+    here = counted.filter(((_, entry)) => entry.site.text == site and entry.season.text == season)
+    expect sample.sheets == here.map(((number, _)) => number)
+    expect sample.totals == [here.sum(((_, entry)) => entry.carabus.value), 7 * here.size, 0]
+  }
+}
