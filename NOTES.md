@@ -3,10 +3,6 @@
 ## Open questions about the spec
 - **Is a blank box a zero?** The spec doesn't say. A blank may be a count that was never copied, so
   the sheet is held back, unless the protocol gives that field a default, such as `= 0`.
-- **What if the same paper sheet is submitted twice?** The spec gives sheets no identity, so each
-  submission counts as a sheet of its own. A corrected copy of a held-back sheet is aggregated, and
-  the faulty copy stays on the list. A sound sheet that's submitted twice is counted twice, with no
-  warning. Treating its label as an identity would catch that.
 - **What is a season?** The spec doesn't define one, so it's a name that the caller gives.
 - **Should "Fen" and "fen " be one site?** Sites, seasons and field names are compared exactly, so a
   slip in a site or a season starts a sample of its own, with no warning. A survey could be given
@@ -30,6 +26,7 @@
 6. A richness curve never decreases, gives 1 at one individual when any were caught, and equals the
    observed species count at the full total.
 7. Each point of a curve is the expected number of species in a random subsample of that size.
+8. No two aggregated sheets have the same site, season and label.
 
 ## Other rules
 - A sheet type stops its user's build if it's a tuple, or if no count fits one of its boxes.
@@ -39,5 +36,7 @@
 - A sheet's problems are listed in the order of the protocol's fields, and then its unknown names as
   first written. A repeated species comes before its counts that break a limit, which are in the
   order written. A repeated unknown name is only listed as unknown.
+- "it repeats sheet 1" comes after any other problems. A sheet that was held back stays listed as it
+  was, even once a corrected copy is aggregated.
 - A sheet that would take a sample past 10¹² individuals is listed with that limit and no field,
   since no one box is at fault.

@@ -42,7 +42,7 @@ demo/main.stet goes on to compare two sites at the same number of individuals.
 | `Survey.of<S>()` | An empty survey for the sheet type S. `survey.fields` has the limits that it found. |
 | `survey.submit(transcript)` | `:aggregated` or `:held_back`. Sheets are numbered from 0 as they're submitted. |
 | `survey.held_back` | Each held-back sheet, with its number and all of its problems. |
-| `survey.samples`, `survey.sample(site, season)` | The aggregates. Each has `species`, `totals` in the same order, and the numbers of its `sheets`. |
+| `survey.samples`, `survey.sample(site, season)` | The aggregates. Each has `species`, `totals` in the same order, the numbers of its `sheets`, and `labels`, a Map from each one's label to its number. |
 | `sample.total_of(species)`, `individuals()`, `observed_species()` | One species' total, the whole catch, and the number of species in it. |
 | `sample.curve()` | The expected number of species at index n, for n from 0 to the whole catch, to six decimal places. |
 | `sample.expected_species(n)` | One point of the curve, or none if n is negative or more than the catch. |
@@ -55,6 +55,12 @@ Besides an overflow, a sheet is held back for a count that's negative or under a
 species that's written more than once (even with equal counts), a blank box with no default, or a
 name that isn't a field. It's also held back if it would take its site and season past 10¹²
 individuals, the most that the arithmetic has room for.
+
+A label identifies a sheet within its site and season, so **two traps at one site need different
+labels**, such as "trap 1, week 18" and "trap 2, week 18". A sheet with the site, season and label
+of one that's already aggregated is held back, whatever its counts, and the earlier one stays. A
+held-back sheet doesn't use up its label, so you can submit a corrected copy. Labels are compared
+exactly, and an empty one is a label like any other.
 
 A curve takes time in proportion to individuals times species, and 8 bytes for each individual. For
 a million individuals of 200 species, that's a second or two. `expected_species(n)` needs little
@@ -84,10 +90,12 @@ These hold for any list of fields and limits, and for every call that returns.
 - A sheet with a count over its maximum changes no total, even if that species is written again
   with a count that fits.
 - Every submitted sheet is in exactly one place: held back, or in one site and season.
+- No two aggregated sheets have the same site, season and label.
 - A sheet is held back exactly when it has one of the faults above, and is kept as it was submitted.
   Each count that broke a limit, each repeated species, each blank box with no default and each
-  unknown name is listed, once, and nothing else is. A count that's quoted is on the sheet. The
-  limit of 10¹² is only listed for a sheet that has no other fault.
+  unknown name is listed once, and a count that's quoted is on the sheet. If it repeats an
+  aggregated sheet, that one's number is listed last. The limit of 10¹² is only listed for a sheet
+  that has no other fault, and nothing else is listed.
 - Any other sheet is added in full to its own site and season, and changes no other. `total_of`
   goes up by exactly the count that's written for that species.
 - A curve has a point for each n from 0 to `individuals()`. It never decreases, is exactly 1 at one
@@ -102,7 +110,7 @@ The proofs start from the list of fields and limits. These are only tested:
 - Reading that list from a sheet type, including one that narrows another.
 - That a faulty sheet type stops your build. test/builds.sh tries that, and the examples above, in
   a separate project.
-- The wording of problems, and the order of problems and of samples.
+- The wording of problems, the order of a sheet's other problems, and the order of samples.
 - That Hurlbert's formula agrees with averaging over every subsample.
 
 The proofs also need the fields to have different names, which is checked when a survey is made.

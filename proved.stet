@@ -24,7 +24,13 @@ pub fn no_sheet_counts_twice(
 
   var after = take survey
   if after.submit(first) == :held_back { return true }
-  for sheet in between { _ = after.submit(sheet) }
+  for sheet in between {
+    invariant after.samples.get((first.site, first.season)) is some(sample)
+      and sample.labels.has(first.label)
+
+    _ = after.submit(sheet)
+  }
+
   after.submit(last) == :held_back
     or (last.site, last.season, last.label) != (first.site, first.season, first.label)
 }

@@ -3,24 +3,32 @@ import ./curve_laws { is_expected_richness }
 import ./rarefaction { Richness, is_catch, max_individuals, richness_units }
 
 // `species` has the protocol's field names, and `totals` has how many of each were caught. `sheets`
-// has the numbers of the sheets that were added up.
+// has the numbers of the sheets that were added up, and `labels` finds one of those by its label.
 pub type Sample {
   pub readonly species: List<Text>,
   pub readonly totals: List<Int>,
   pub readonly sheets: List<Int>,
+  pub readonly labels: Map<Text, Int>,
 }
   claim @totals.size == @species.size and is_catch(@totals)
 
+  // Each sheet has a label that no other sheet here has.
+  claim @labels.values() == @sheets
+
 internal fn Sample.empty(take species: List<Text>) -> Sample {
-  Sample { totals: List.filled(species.size, 0), species, sheets: [] }
+  Sample { totals: List.filled(species.size, 0), species, sheets: [], labels: Map() }
 }
 
 // Adds a sheet's counts, which are in the order of `species`.
-internal fn Sample.add(edit self, sheet_number: Int, counts: [Int]) {
+internal fn Sample.add(edit self, sheet_number: Int, label: Str, counts: [Int]) {
+  proved require not @labels.has(label)
   proved require counts.size == @totals.size, every count in counts { count >= 0 }
   proved require @totals.sum() + counts.sum() <= max_individuals
   claim @species == old @species and @sheets == old @sheets + [sheet_number]
   claim every at, total in @totals { total == (old @totals)[at] + counts[at] }
+  claim every other: Text {
+    @labels.get(other) == if other == label { sheet_number } else { (old @labels).get(other) }
+  }
 
   for at, count in counts {
     invariant @totals.sum() == (old @totals).sum() + counts[..at].sum()
@@ -29,6 +37,7 @@ internal fn Sample.add(edit self, sheet_number: Int, counts: [Int]) {
   }
 
   @sheets.push(sheet_number)
+  @labels[label] = sheet_number
 }
 
 // Returns how many of a species were caught, or none if the protocol has no such field.

@@ -8,6 +8,7 @@ pub type Problem =
   | repeated_field(field: Text)
   | blank(field: Text)
   | unknown_field(field: Text)
+  | repeated_sheet(earlier: Int)
   | too_many_individuals(limit: Int)
 
 Problem is Shown {
@@ -18,6 +19,7 @@ Problem is Shown {
       :repeated_field(field) => "{field} is written more than once"
       :blank(field) => "{field} is blank"
       :unknown_field(field) => "{field} isn't a field of this protocol"
+      :repeated_sheet(earlier) => "it repeats sheet {earlier}"
       :too_many_individuals(limit) => "its site and season would have over {limit} individuals"
     }
   }
@@ -165,7 +167,7 @@ pub spec fn is_true_of(problem: Problem, fields: [Field], counts: [(Text, Int)])
     :blank(name) => any field in fields { field.name == name and written(field, counts) is none }
     :unknown_field(name) => times_written(name, counts) > 0
       and every field in fields { field.name != name }
-    :too_many_individuals(_) => false  // The sheet alone can't show this.
+    :repeated_sheet(_) | :too_many_individuals(_) => false  // The sheet alone can't show these.
   }
 }
 

@@ -9,7 +9,7 @@ import ./screening {
 
 // A sheet as it was copied, with each name and count in the order written. It isn't a value of the
 // protocol's sheet type, because that type can't hold a count that's too large, or a name that's
-// written twice. The label is only for people.
+// written twice. The label identifies the sheet within its site and season.
 pub data Transcript { label: Text, site: Text, season: Text, counts: List<(Text, Int)> }
 
 // Sheets are numbered from 0, in the order that they're submitted.
@@ -58,10 +58,13 @@ pub fn Survey.sample(self, site: Str, season: Str) -> read Sample? { @samples.ge
 pub fn Survey.submit(edit self, take sheet: Transcript) -> Outcome {
   spec place = (old sheet.site, old sheet.season)
   spec before = (old @samples).get(place)
+  spec original = number_of(before, old sheet.label)
 
   claim @fields == old @fields and @submitted == old @submitted + 1
   claim (result == :aggregated)
-    == (is_sound(@fields, old sheet.counts) and has_room(before, @fields, old sheet.counts))
+    == (is_sound(@fields, old sheet.counts)
+      and original is none
+      and has_room(before, @fields, old sheet.counts))
 
   // A count over its maximum never reaches a total, in whole or in part.
   claim every field in @fields {
@@ -76,13 +79,17 @@ pub fn Survey.submit(edit self, take sheet: Transcript) -> Outcome {
       and identical(@held_back, old @held_back + [held])
       and held.number == old @submitted
       and identical(held.sheet, old sheet)
-      and is_explained(held, @fields)
+      and is_explained(held, @fields, original)
   }
 
   claim if result == :aggregated {
     identical(@held_back, old @held_back)
       and @samples.get(place) is some(after)
       and is_added(before, after, old @submitted, @fields, old sheet.counts)
+      and every label: Text {
+        after.labels.get(label)
+          == if label == old sheet.label { old @submitted } else { number_of(before, label) }
+      }
   }
 
   claim every other: (Text, Text) {
@@ -91,14 +98,18 @@ pub fn Survey.submit(edit self, take sheet: Transcript) -> Outcome {
 
   number = @submitted
   var problems = problems_with(@fields, sheet.counts)
+  key = (sheet.site, sheet.season)
+  if @samples.get(key)?.labels.get(sheet.label) is some(earlier) {
+    problems.push(:repeated_sheet(earlier))
+  }
+
   if problems.is_empty() {
     counts = counts_in_order(@fields, sheet.counts)
-    key = (sheet.site, sheet.season)
     so_far = @samples.get(key)?.individuals() else 0
     if stays_in_limit(so_far, counts) {
       edit sample =
         @samples.get_or_insert_by(key, () => Sample.empty(@fields.map(field => field.name)))
-      sample.add(number, counts)
+      sample.add(number, sheet.label, counts)
       @submitted += 1
       return :aggregated
     }
@@ -119,6 +130,10 @@ fn stays_in_limit(so_far: Int, counts: [Int]) -> Bool {
 }
 
 // The claims are written in terms of these definitions.
+
+spec fn number_of(sample: Sample?, label: Str) -> Int? {
+  if sample is some(found) { found.labels.get(label) } else { none }
+}
 
 spec fn has_room(sample: Sample?, fields: [Field], counts: [(Text, Int)]) -> Bool {
   so_far = if sample is some(found) { found.totals.sum() } else { 0 }
@@ -141,17 +156,26 @@ spec fn is_added(
     }
 }
 
-// Every problem that the sheet has is listed once, and nothing else is.
-spec fn is_explained(held: HeldBack, fields: [Field]) -> Bool {
+// Every problem that the sheet has is listed once, and nothing else is. `original` is the number of
+// the aggregated sheet that it repeats, if there is one.
+spec fn is_explained(held: HeldBack, fields: [Field], original: Int?) -> Bool {
   counts = held.sheet.counts
+  if original is some(number) {
+    return held.problems.last() == :repeated_sheet(number)
+      and lists_own_problems(held.problems[..held.problems.size - 1], fields, counts)
+  }
+
   if is_sound(fields, counts) {
     return held.problems == [:too_many_individuals(max_individuals)]
   }
 
-  not held.problems.is_empty()
-    and (every problem in held.problems { is_true_of(problem, fields, counts) })
-    and lists_broken_limits(held.problems, fields, counts)
-    and lists_repeats(held.problems, fields, counts)
-    and lists_blanks_and_unknowns(held.problems, fields, counts)
-    and lists_each_once(held.problems)
+  not held.problems.is_empty() and lists_own_problems(held.problems, fields, counts)
+}
+
+spec fn lists_own_problems(problems: [Problem], fields: [Field], counts: [(Text, Int)]) -> Bool {
+  (every problem in problems { is_true_of(problem, fields, counts) })
+    and lists_broken_limits(problems, fields, counts)
+    and lists_repeats(problems, fields, counts)
+    and lists_blanks_and_unknowns(problems, fields, counts)
+    and lists_each_once(problems)
 }

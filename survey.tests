@@ -2,8 +2,8 @@ type Digit = Int where 0 <= it <= 9
 
 data Pitfall { ants: Int, bees: Digit, moths: Digit = 0 } where 0 <= ants <= 99
 
-fn sheet(site: Str, season: Str, counts: [(Text, Int)]) -> Transcript {
-  Transcript { label: "trap 1", site, season, counts }
+fn sheet(site: Str, season: Str, counts: [(Text, Int)], label: Str = "trap 1") -> Transcript {
+  Transcript { label, site, season, counts }
 }
 
 fn Survey.totals(self, site: Str, season: Str) -> List<Int>? { @sample(site, season)?.totals }
@@ -14,7 +14,7 @@ test "sheets are added up by site and season" {
   expect survey.submit(sheet("fen", "summer", [("ants", 5), ("bees", 0)])) == :aggregated
   expect survey.submit(sheet("wood", "spring", [("moths", 2), ("bees", 3), ("ants", 4)]))
     == :aggregated
-  expect survey.submit(sheet("fen", "spring", [("ants", 99), ("bees", 2)])) == :aggregated
+  expect survey.submit(sheet("fen", "spring", [("ants", 99), ("bees", 2)], "trap 2")) == :aggregated
 
   expect survey.samples.keys() == [("fen", "spring"), ("fen", "summer"), ("wood", "spring")]
   expect survey.totals("fen", "summer") == [5, 0, 0]
@@ -32,7 +32,7 @@ test "an overflowing sheet adds nothing, not even its good counts" {
   var survey = Survey.of<Pitfall>()
   slip = sheet("fen", "spring", [("ants", 100), ("bees", 1), ("moths", 44)])
   expect survey.submit(slip) == :held_back and survey.samples.is_empty()
-  expect survey.submit(sheet("fen", "spring", [("ants", 10), ("bees", 1)])) == :aggregated
+  expect survey.submit(sheet("fen", "spring", [("ants", 10), ("bees", 1)], "trap 2")) == :aggregated
   expect survey.submit(slip) == :held_back and survey.totals("fen", "spring") == [10, 1, 0]
 
   problems: List<Problem> = [:over_maximum("ants", 100, 99), :over_maximum("moths", 44, 9)]
@@ -77,7 +77,7 @@ test "a sheet that would overfill its sample is held back" {
     == :held_back
   expect survey.submit(sheet("fen", "spring", [("ants", 999_999_999_999), ("bees", 1)]))
     == :aggregated
-  expect survey.submit(sheet("fen", "spring", [("ants", 0), ("bees", 1)])) == :held_back
+  expect survey.submit(sheet("fen", "spring", [("ants", 0), ("bees", 1)], "trap 2")) == :held_back
   expect survey.submit(sheet("wood", "spring", [("ants", 0), ("bees", 1)])) == :aggregated
 
   expect survey.totals("fen", "spring") == [999_999_999_999, 1]
@@ -95,10 +95,10 @@ fn Visit.is_good(self) -> Bool { 0 <= @ants <= 99 and 0 <= @bees <= 9 }
 
 test "a survey agrees with filtering and summing a list" (visits: List<Visit>) {
   var survey = Survey.of<Pitfall>()
-  for visit in visits {
+  for number, visit in visits {
     counts =
       [("ants", Int(visit.ants)), ("bees", Int(visit.bees))].map(((name, n)) => (Text(name), n))
-    outcome = survey.submit(sheet(visit.site.name, visit.season.name, counts))
+    outcome = survey.submit(sheet(visit.site.name, visit.season.name, counts, "trap {number}"))
     expect (outcome == :aggregated) == visit.is_good()
   }
 

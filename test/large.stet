@@ -17,8 +17,17 @@ fn main() {
     _ = survey.submit(Transcript { label: "{number}", site: "fen", season: "spring", counts })
   }
 
+  // Each of these repeats an aggregated sheet, so it has to find that one among all the others.
+  for number in 0..1_000_000 by 10 {
+    counts: List<(Text, Int)> = [("common", 1), ("scarce", 1), ("single", 1)]
+    _ = survey.submit(Transcript { label: "{number}", site: "fen", season: "spring", counts })
+    if survey.held_back.last()?.problems != [:repeated_sheet(number)] {
+      panic("a repeat wasn't listed")
+    }
+  }
+
   fen = survey.sample("fen", "spring") else panic("most sheets were accepted")
-  if survey.held_back.size != 100_000 or fen.totals != [3_600_000, 1000, 1, 0] {
+  if survey.held_back.size != 200_000 or fen.totals != [3_600_000, 1000, 1, 0] {
     panic("the totals are wrong")
   }
 

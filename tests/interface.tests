@@ -5,15 +5,15 @@ type TwoDigits = Int where 0 <= it <= 99
 
 data Pitfall { ants: TwoDigits, bees: TwoDigits = 0, moths: TwoDigits = 0 }
 
-fn sheet(site: Str, counts: [(Text, Int)]) -> Transcript {
-  Transcript { label: "trap 1", site, season: "spring", counts }
+fn sheet(site: Str, counts: [(Text, Int)], label: Str = "trap 1") -> Transcript {
+  Transcript { label, site, season: "spring", counts }
 }
 
 test "a curve comes from the accepted sheets alone" {
   var survey = Survey.of<Pitfall>()
   _ = survey.submit(sheet("fen", [("ants", 1), ("bees", 1)]))
-  _ = survey.submit(sheet("fen", [("ants", 100), ("moths", 1)]))
-  _ = survey.submit(sheet("fen", [("ants", 1)]))
+  _ = survey.submit(sheet("fen", [("ants", 100), ("moths", 1)], "trap 2"))
+  _ = survey.submit(sheet("fen", [("ants", 1)], "trap 3"))
 
   fen = survey.sample("fen", "spring") else panic("two sheets were accepted")
   expect fen.curve() == [0, 1, 1.666667, 2]
