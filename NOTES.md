@@ -1,18 +1,7 @@
 # Notes
 
 ## Open questions about the spec
-- **Is a blank box a zero?** The spec doesn't say. A blank may be a count that was never copied, so
-  the sheet is held back, unless the protocol gives that field a default, such as `= 0`.
-- **What is a season?** The spec doesn't define one, so it's a name that the caller gives.
-- **Should "Fen" and "fen " be one site?** Sites, seasons and field names are compared exactly, so a
-  slip in a site or a season starts a sample of its own, with no warning. A survey could be given
-  its sites and seasons, and hold back the rest.
-- **Is 10¹² individuals the right limit for a site and season?** It's what the arithmetic has room
-  for, but a curve takes 8 GB for each 10⁹. If a box is as wide as a `u32`, one slip can be
-  aggregated and leave a curve too large for memory. A lower limit would hold that sheet back.
-- **Should more kinds of condition be allowed on a sheet type?** One that can't be read as a range
-  stops the build, even if it's only about a skipped field, as `collector != ""` is. So does a named
-  constant in a type that narrows another. Ignoring such a condition could hide a maximum.
+None.
 
 ## Rules that must always hold
 1. A sheet with any count over its declared maximum adds nothing to any total, even if that species
@@ -29,6 +18,10 @@
 8. No two aggregated sheets have the same site, season and label.
 
 ## Other rules
+- A season is a name that the caller gives. Sites, seasons and species are compared exactly, so
+  "Fen" and "fen " start samples of their own, with no warning.
+- A condition on a sheet type that can't be read stops its user's build, even if it's only about a
+  skipped field, as `collector != ""` is.
 - A sheet type stops its user's build if it's a tuple, or if no count fits one of its boxes.
 - Samples are listed in the order of their first aggregated sheet. A site and season whose sheets
   were all held back has no sample.
