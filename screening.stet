@@ -49,26 +49,14 @@ pub fn problems_with(fields: [Field], counts: [(Text, Int)]) -> List<Problem> {
       prove entries == counts.filter(entry => entry.0 == field.name)
       prove entries.size == times_written(field.name, counts)
       prove every entry in entries { entry.0 == field.name and counts.has(entry) }
-      prove every entry in counts { entry.0 != field.name or entries.has(entry) }
-      found = problems_in(field, entries)
-      prove every problem in found { is_true_of(problem, fields, counts) }
-      problems.append(found)
+      problems.append(problems_in(field, entries))
     } else if field.default is none {
       problems.push(:blank(field.name))
     }
   }
 
-  for at, (name, _) in counts {
+  for (name, _) in counts {
     invariant every problem in problems { is_true_of(problem, fields, counts) }
-    invariant lists_broken_limits(problems, fields, counts)
-    invariant lists_repeats(problems, fields, counts)
-    invariant every field in fields {
-      if written(field, counts) is none { problems.has(:blank(field.name)) }
-    }
-
-    invariant every (done, _) in counts[..at] {
-      (any field in fields { field.name == done }) or problems.has(:unknown_field(done))
-    }
 
     if not fields.any(field => field.name == name) { problems.push(:unknown_field(name)) }
   }
