@@ -1,7 +1,9 @@
 # Notes
 
 ## Open questions about the spec
-None.
+- Is the E in a spread's E²/T the expectation before it's rounded to six places? It's taken to be.
+  With the rounded E, the square could be negative, and an even catch such as 3, 3, 3 could get a
+  spread near 0.001 where the formula gives 0. The range and the ranking use E as it's given.
 
 ## Rules that must always hold
 1. A sheet with any count over its declared maximum adds nothing to any total, even if that species
@@ -16,6 +18,10 @@ None.
    observed species count at the full total.
 7. Each point of a curve is the expected number of species in a random subsample of that size.
 8. No two aggregated sheets have the same site, season and label.
+9. A season's comparison lists every site with a sheet in that season exactly once. Those compared
+   all have the same n, and none caught fewer.
+10. A range always contains its expected species, which is the curve's own point.
+11. A site is never clearly richer than itself, or than one ranked above it.
 
 ## Other rules
 - A season is a name that the caller gives. Sites, seasons and species are compared exactly, so
@@ -33,3 +39,5 @@ None.
   was, even once a corrected copy is aggregated.
 - A sheet that would take a sample past 10¹² individuals is listed with that limit and no field,
   since no one box is at fault.
+- An n under 1 is refused even for a season with no sheets.
+- A sheet counts as missing whatever it was held back for, even if all of its counts are 0.
