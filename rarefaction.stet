@@ -8,7 +8,7 @@
 
 import ./curve_laws
 
-const resolution = 1_000_000_000_000
+pub const resolution = 1_000_000_000_000
 
 // With this many individuals, certainty times the total still fits in an i128.
 pub const max_individuals = 1_000_000_000_000
@@ -16,7 +16,7 @@ pub const max_individuals = 1_000_000_000_000
 // An expected number of species.
 pub type Richness = Decimal(6)
 
-const units_per_species = 1_000_000
+pub const units_per_species = 1_000_000
 
 // Returns the expected number of species among 0, 1, 2 and so on up to all of the individuals.
 // `counts` has the number that were caught of each species.
@@ -46,6 +46,37 @@ pub fn expected_species(counts: [Int], n: Int) -> Richness {
   proved require is_catch(counts), 0 <= n <= counts.sum()
   claim result.units == richness_units(counts, n)
 
+  missed = missed_after(counts, n)
+  proof chances_fit(missed, counts, n)
+  richness(missed, counts.sum())
+}
+
+// One point of the curve, with the chances that it adds up. There's a chance for each species that
+// was caught, in units of 1 / resolution.
+pub data Subsample { expected: Richness, chances: List<Int> }
+
+pub fn subsample(counts: [Int], n: Int) -> Subsample {
+  proved require is_catch(counts), 1 <= n <= counts.sum()
+  claim result.expected.units == richness_units(counts, n)
+  claim result.chances.size == counts.count(count => count > 0)
+  claim every chance in result.chances { 0 <= chance <= resolution }
+
+  total = counts.sum()
+  missed = missed_after(counts, n)
+  var chances = List<Int>()
+  for at, count in counts {
+    if count > 0 { chances.push(Int((certainty(total) - missed[at]) / total)) }
+  }
+
+  proof chances_fit(missed, counts, n)
+  Subsample { expected: richness(missed, total), chances }
+}
+
+// Returns each species' chance of being absent from n individuals.
+fn missed_after(counts: [Int], n: Int) -> List<i128> {
+  proved require is_catch(counts), 0 <= n <= counts.sum()
+  claim are_chances(result, counts, n)
+
   total = counts.sum()
   var missed = List.filled(counts.size, certainty(total))
   for drawn in 0..n {
@@ -54,8 +85,7 @@ pub fn expected_species(counts: [Int], n: Int) -> Richness {
     draw_one(edit missed, counts, total, drawn)
   }
 
-  proof chances_fit(missed, counts, n)
-  richness(missed, total)
+  missed
 }
 
 fn certainty(total: Int) -> i128 { i128(total) * resolution }

@@ -1,5 +1,6 @@
 // The aggregate of the accepted sheets from one site in one season.
 import ./curve_laws { is_expected_richness }
+import ./spread { Estimate }
 import ./rarefaction { Richness, is_catch, max_individuals, richness_units }
 
 // `species` has the protocol's field names, and `totals` has how many of each were caught. `sheets`
@@ -118,4 +119,11 @@ pub fn Sample.expected_species(self, n: Int) -> Richness? {
   proof curve_laws.ends_at_observed(@totals)
   if not (0 <= n <= @individuals()) { return none }
   rarefaction.expected_species(@totals, n)
+}
+
+// Returns one point of the curve, with its spread and its likely range. Returns none if n is
+// negative or more than were caught.
+pub fn Sample.estimate(self, n: Int) -> Estimate? {
+  if not (0 <= n <= @individuals()) { return none }
+  spread.estimate(@totals, n)
 }

@@ -6,6 +6,7 @@ import ./protocol
 import ./rarefaction
 import ./sample
 import ./screening
+import ./spread
 import ./survey
 
 pub trait Sheet = protocol.Sheet
@@ -19,3 +20,4 @@ pub type Problem = screening.Problem
 
 pub type Sample = sample.Sample
 pub type Richness = rarefaction.Richness
+pub type Estimate = spread.Estimate

@@ -69,3 +69,12 @@ data ForJavaScript { carabus: WideInt } where carabus <= 99
 test "a WideInt can be given a maximum" {
   expect Survey.of<ForJavaScript>().fields[0].maximum == 99
 }
+
+test "a sample has an estimate for each point of its curve, and for no other" {
+  var survey = Survey.of<Pitfall>()
+  _ = survey.submit(sheet("fen", [("ants", 9), ("bees", 1), ("moths", 1)]))
+
+  fen = survey.sample("fen", "spring") else panic("the sheet was accepted")
+  for n, point in fen.curve() { expect fen.estimate(n)?.expected == point }
+  expect fen.estimate(each(-1, 12, Int.min_value(), Int.max_value())) is none
+}
