@@ -1,4 +1,6 @@
 // Takes in one protocol's sheets, and either aggregates each one or holds it back.
+part comparison
+
 import ./protocol { Field, Sheet, fields_of, has_distinct_names }
 import ./rarefaction { max_individuals }
 import ./sample { Sample }
@@ -6,6 +8,8 @@ import ./screening {
   Problem, counts_in_order, is_sound, is_true_of, lists_blanks_and_unknowns, lists_broken_limits,
   lists_each_once, lists_repeats, problems_with, written,
 }
+
+import ./spread { Estimate }
 
 // A sheet as it was copied, with each name and count in the order written. It isn't a value of the
 // protocol's sheet type, because that type can't hold a count that's too large, or a name that's

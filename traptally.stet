@@ -21,3 +21,8 @@ pub type Problem = screening.Problem
 pub type Sample = sample.Sample
 pub type Richness = rarefaction.Richness
 pub type Estimate = spread.Estimate
+
+pub type Comparison = survey.Comparison
+pub type ComparedSite = survey.ComparedSite
+pub type LeftOutSite = survey.LeftOutSite
+pub type InvalidEffort = survey.InvalidEffort

@@ -1,0 +1,69 @@
+// Compares one season's sites at the same number of individuals.
+part of survey
+
+// `n` is the number of individuals that the sites are compared at. `compared` is in ranked order,
+// and `left_out` is in order of name.
+pub data Comparison { n: Int?, compared: List<ComparedSite>, left_out: List<LeftOutSite> }
+
+pub data ComparedSite { name: Text, individuals: Int, observed_species: Int, estimate: Estimate }
+
+// A site that caught too few to be compared.
+pub data LeftOutSite { name: Text, individuals: Int }
+
+pub data InvalidEffort { n: Int }
+
+InvalidEffort is Shown {
+  fn text(self) -> Text {
+    "sites can't be compared at {@n} individuals, since n must be at least 1"
+  }
+}
+
+// Ranks the sites that caught at least n individuals in a season, and lists its other sites apart.
+// Without an n, it uses the smallest catch that isn't 0. Fails if n is under 1.
+pub fn Survey.compare(self, season: Str, n: Int? = none) -> Comparison fails InvalidEffort {
+  if n is some(given) and given < 1 { fail InvalidEffort { n: given } }
+  effort = n else smallest_catch(self, season)
+
+  var compared = List<ComparedSite>(), left_out = List<LeftOutSite>()
+  for name in sites_in(self, season) {
+    found = @sample(name, season)
+    individuals = found?.individuals() else 0
+    if found is some(sample) and effort is some(size) and sample.estimate(size) is some(estimate) {
+      observed_species = sample.observed_species()
+      compared.push(ComparedSite { name, individuals, observed_species, estimate })
+    } else {
+      left_out.push(LeftOutSite { name, individuals })
+    }
+  }
+
+  compared.sort_by(site => (-site.estimate.expected, site.name[..]))
+  left_out.sort_by(site => site.name[..])
+  Comparison { n: effort, compared, left_out }
+}
+
+// Returns none if no site caught anything.
+fn smallest_catch(survey: Survey, season: Str) -> Int? {
+  var smallest: Int? = none
+  for place, sample in survey.samples {
+    individuals = sample.individuals()
+    if place.1 == season and individuals > 0 {
+      smallest = min(smallest else individuals, individuals)
+    }
+  }
+
+  smallest
+}
+
+// A site whose sheets were all held back has no sample, and is still one of the season's sites.
+fn sites_in(survey: Survey, season: Str) -> Set<Text> {
+  var sites = Set<Text>()
+  for place, _ in survey.samples {
+    if place.1 == season { sites.add(place.0) }
+  }
+
+  for held in survey.held_back {
+    if held.sheet.season == season { sites.add(held.sheet.site) }
+  }
+
+  sites
+}

@@ -1,0 +1,134 @@
+// Compares a season's sites, as another program would.
+import traptally { Comparison, Estimate, InvalidEffort, Richness, Survey, Transcript }
+
+type Count = Int where 0 <= it <= 999
+
+data Pitfall {
+  s0: Count = 0,
+  s1: Count = 0,
+  s2: Count = 0,
+  s3: Count = 0,
+  s4: Count = 0,
+  s5: Count = 0,
+  s6: Count = 0,
+  s7: Count = 0,
+  s8: Count = 0,
+  s9: Count = 0,
+}
+
+// `first` has the counts of the protocol's first species, in order.
+fn sheet(site: Str, season: Str, first: [Int], label: Str = "w1") -> Transcript {
+  Transcript { label, site, season, counts: List.filled_by(first.size, at => ("s{at}", first[at])) }
+}
+
+fn survey_of(sheets: [Transcript]) -> Survey {
+  var survey = Survey.of<Pitfall>()
+  for each_sheet in sheets { _ = survey.submit(each_sheet) }
+  survey
+}
+
+fn figures(estimate: Estimate) -> List<Richness> {
+  [estimate.expected, estimate.spread, estimate.low, estimate.high]
+}
+
+fn ranking(comparison: Comparison) -> List<Text> { comparison.compared.map(site => site.name) }
+
+fn left_out(comparison: Comparison) -> List<(Text, Int)> {
+  comparison.left_out.map(site => (site.name, site.individuals))
+}
+
+fn four_sites() -> Survey {
+  survey_of([
+    sheet("fen", "spring", [120, 60, 30, 15, 8, 4, 2, 1, 1]),
+    sheet("wood", "spring", [20, 10, 8, 5, 3, 2, 1, 1]),
+    sheet("heath", "spring", [70, 9, 1]),
+    sheet("bog", "spring", [0, 0, 0]),
+    sheet("dune", "summer", [2, 1]),
+  ])
+}
+
+test "a site is compared at any n up to its catch, with its own sample's estimate" {
+  survey = survey_of([sheet("fen", "spring", [5, 3, 1, 1, 1])])
+  fen = survey.sample("fen", "spring") else panic("the sheet was accepted")
+  n = each(1..=11)
+  expect fen.estimate(n) == survey.compare("spring", n).compared[0].estimate
+  expect fen.estimate(12) is none and fen.estimate(-1) is none
+}
+
+test "without an n, sites are compared at the season's smallest catch that isn't 0" {
+  spring = four_sites().compare("spring")
+  expect spring.n == 50 and left_out(spring) == [("bog", 0)]
+  expect spring.compared.map(site => (site.name, site.observed_species, site.individuals))
+    == [("wood", 8, 50), ("fen", 9, 241), ("heath", 3, 80)]
+  expect spring.compared.map(site => figures(site.estimate)) == [
+    [8, 0.685994, 6.628012, 9.371988],
+    [6.217043, 1.092001, 4.033041, 8.401045],
+    [2.624938, 0.306161, 2.012616, 3.237260],
+  ]
+}
+
+test "a site that caught fewer than n is left out" {
+  survey = four_sites()
+  at_80 = survey.compare("spring", 80)
+  expect at_80.n == 80 and ranking(at_80) == ["fen", "heath"]
+  expect at_80.compared.map(site => figures(site.estimate))
+    == [[6.982572, 0.981796, 5.018980, 8.946164], [3, 0, 3, 3]]
+  expect left_out(at_80) == [("bog", 0), ("wood", 50)]
+  expect ranking(survey.compare("spring", 81)) == ["fen"]
+
+  beyond = survey.compare("spring", each(242, Int.max_value()))
+  expect beyond.compared.is_empty()
+  expect left_out(beyond) == [("bog", 0), ("fen", 241), ("heath", 80), ("wood", 50)]
+}
+
+test "an n under 1 is refused" {
+  n = each(0, -1, Int.min_value())
+  expect four_sites().compare(each("spring", "winter"), n) fails InvalidEffort { .. }
+  expect "{InvalidEffort { n: 0 }}"
+    == "sites can't be compared at 0 individuals, since n must be at least 1"
+}
+
+fn even_sites() -> Survey {
+  survey_of([
+    sheet("wood", "spring", [5, 5]),
+    sheet("fen", "spring", [4, 3, 3]),
+    sheet("moor", "spring", [3, 3, 2, 2]),
+    sheet("Heath", "spring", [3, 3, 4]),
+  ])
+}
+
+test "sites that tie go by name" {
+  spring = even_sites().compare("spring")
+  expect spring.n == 10 and spring.compared.all(site => site.estimate.spread == 0)
+  expect spring.compared.map(site => (site.name, site.estimate.expected))
+    == [("moor", 4), ("Heath", 3), ("fen", 3), ("wood", 2)]
+}
+
+test "sites tie if their expected species are equal to six places" {
+  // At 100, wood expects exactly 2, and fen less than a billionth under that.
+  survey = survey_of([sheet("wood", "spring", [50, 50]), sheet("fen", "spring", [810, 180])])
+  expect ranking(survey.compare("spring")) == ["fen", "wood"]
+}
+
+test "names are in code point order" {
+  // UTF-16 would put the last two the other way around.
+  names: List<Text> = ["", "Z", "fen", "fen 10", "fen 9", "z", "é", "～", "🐞"]
+  survey = survey_of(names.reversed().map(name => sheet(name, "spring", [1])))
+  expect ranking(survey.compare("spring")) == names
+  expect survey.compare("spring", 2).left_out.map(site => site.name) == names
+}
+
+test "a season in which nothing was caught has no n unless one is given" {
+  survey = survey_of([
+    sheet("moor", "autumn", [1000]),
+    sheet("bog", "autumn", [0, 0]),
+    sheet("fen", "spring", [1]),
+  ])
+
+  for n in [none, some(5)] {
+    autumn = survey.compare("autumn", n)
+    expect autumn.n == n and autumn.compared.is_empty()
+    expect left_out(autumn) == [("bog", 0), ("moor", 0)]
+    expect survey.compare("winter", n) == Comparison { n, compared: [], left_out: [] }
+  }
+}
