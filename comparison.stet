@@ -5,7 +5,14 @@ part of survey
 // and `left_out` is in order of name.
 pub data Comparison { n: Int?, compared: List<ComparedSite>, left_out: List<LeftOutSite> }
 
-pub data ComparedSite { name: Text, individuals: Int, observed_species: Int, estimate: Estimate }
+// `clearly_richer_than` has other sites' names, in ranked order.
+pub data ComparedSite {
+  name: Text,
+  individuals: Int,
+  observed_species: Int,
+  estimate: Estimate,
+  clearly_richer_than: List<Text>,
+}
 
 // A site that caught too few to be compared.
 pub data LeftOutSite { name: Text, individuals: Int }
@@ -29,16 +36,34 @@ pub fn Survey.compare(self, season: Str, n: Int? = none) -> Comparison fails Inv
     found = @sample(name, season)
     individuals = found?.individuals() else 0
     if found is some(sample) and effort is some(size) and sample.estimate(size) is some(estimate) {
-      observed_species = sample.observed_species()
-      compared.push(ComparedSite { name, individuals, observed_species, estimate })
+      compared.push(ComparedSite {
+        name,
+        individuals,
+        observed_species: sample.observed_species(),
+        estimate,
+        clearly_richer_than: [],
+      })
     } else {
       left_out.push(LeftOutSite { name, individuals })
     }
   }
 
-  compared.sort_by(site => (-site.estimate.expected, site.name[..]))
   left_out.sort_by(site => site.name[..])
-  Comparison { n: effort, compared, left_out }
+  Comparison { n: effort, compared: ranked(compared), left_out }
+}
+
+// Puts the sites in order, and fills in which others each one is clearly richer than.
+fn ranked(take sites: List<ComparedSite>) -> List<ComparedSite> {
+  in_order = sites.sorted_by(site => (-site.estimate.expected, site.name[..]))
+  in_order.map(site => ComparedSite {
+    ..site,
+    clearly_richer_than: clearly_poorer(site.estimate, in_order),
+  })
+}
+
+// Returns the names of the sites whose ranges end more than one whole species below this one's.
+fn clearly_poorer(estimate: Estimate, sites: [ComparedSite]) -> List<Text> {
+  sites.filter_map(other => if estimate.low - other.estimate.high > 1 { other.name } else { none })
 }
 
 // Returns none if no site caught anything.

@@ -132,3 +132,29 @@ test "a season in which nothing was caught has no n unless one is given" {
     expect survey.compare("winter", n) == Comparison { n, compared: [], left_out: [] }
   }
 }
+
+fn poorer(comparison: Comparison) -> List<(Text, List<Text>)> {
+  comparison.compared.map(site => (site.name, site.clearly_richer_than))
+}
+
+test "a site is clearly richer when its range is more than a species above the other's" {
+  // At 50, fen's range is above heath's, but by less than a species.
+  expect poorer(four_sites().compare("spring")) == [("wood", ["heath"]), ("fen", []), ("heath", [])]
+  expect poorer(four_sites().compare("spring", 80)) == [("fen", ["heath"]), ("heath", [])]
+}
+
+test "a gap of exactly one species isn't clear" {
+  expect poorer(even_sites().compare("spring"))
+    == [("moor", ["wood"]), ("Heath", []), ("fen", []), ("wood", [])]
+}
+
+test "poorer sites are named in ranked order" {
+  survey = survey_of([
+    sheet("bog", "spring", [12]),
+    sheet("moor", "spring", [2, 2, 2, 2, 2, 2]),
+    sheet("wood", "spring", [4, 4, 4]),
+  ])
+
+  expect poorer(survey.compare("spring"))
+    == [("moor", ["wood", "bog"]), ("wood", ["bog"]), ("bog", [])]
+}
