@@ -5,17 +5,19 @@ part of survey
 // and `left_out` is in order of name.
 pub data Comparison { n: Int?, compared: List<ComparedSite>, left_out: List<LeftOutSite> }
 
-// `clearly_richer_than` has other sites' names, in ranked order.
+// `clearly_richer_than` has other sites' names, in ranked order. `missing_sheets` has the labels
+// that were held back and have no aggregated sheet, in the order first submitted.
 pub data ComparedSite {
   name: Text,
   individuals: Int,
   observed_species: Int,
   estimate: Estimate,
   clearly_richer_than: List<Text>,
+  missing_sheets: List<Text>,
 }
 
 // A site that caught too few to be compared.
-pub data LeftOutSite { name: Text, individuals: Int }
+pub data LeftOutSite { name: Text, individuals: Int, missing_sheets: List<Text> }
 
 pub data InvalidEffort { n: Int }
 
@@ -32,7 +34,8 @@ pub fn Survey.compare(self, season: Str, n: Int? = none) -> Comparison fails Inv
   effort = n else smallest_catch(self, season)
 
   var compared = List<ComparedSite>(), left_out = List<LeftOutSite>()
-  for name in sites_in(self, season) {
+  for name, labels in missing_by_site(self, season) {
+    missing_sheets = labels.keys()
     found = @sample(name, season)
     individuals = found?.individuals() else 0
     if found is some(sample) and effort is some(size) and sample.estimate(size) is some(estimate) {
@@ -42,9 +45,10 @@ pub fn Survey.compare(self, season: Str, n: Int? = none) -> Comparison fails Inv
         observed_species: sample.observed_species(),
         estimate,
         clearly_richer_than: [],
+        missing_sheets,
       })
     } else {
-      left_out.push(LeftOutSite { name, individuals })
+      left_out.push(LeftOutSite { name, individuals, missing_sheets })
     }
   }
 
@@ -79,15 +83,20 @@ fn smallest_catch(survey: Survey, season: Str) -> Int? {
   smallest
 }
 
-// A site whose sheets were all held back has no sample, and is still one of the season's sites.
-fn sites_in(survey: Survey, season: Str) -> Set<Text> {
-  var sites = Set<Text>()
+// Returns the labels of the missing sheets at each of a season's sites. That includes a site with
+// none missing, and one that has no sample because its sheets were all held back.
+fn missing_by_site(survey: Survey, season: Str) -> Map<Text, Set<Text>> {
+  var sites = Map<Text, Set<Text>>()
   for place, _ in survey.samples {
-    if place.1 == season { sites.add(place.0) }
+    if place.1 == season { sites[place.0] = Set() }
   }
 
   for held in survey.held_back {
-    if held.sheet.season == season { sites.add(held.sheet.site) }
+    sheet = held.sheet
+    if sheet.season == season
+        and survey.sample(sheet.site, season)?.labels.get(sheet.label) is none {
+      sites.get_or_insert(sheet.site, Set()).add(sheet.label)
+    }
   }
 
   sites

@@ -158,3 +158,38 @@ test "poorer sites are named in ranked order" {
   expect poorer(survey.compare("spring"))
     == [("moor", ["wood", "bog"]), ("wood", ["bog"]), ("bog", [])]
 }
+
+fn with_slips() -> Survey {
+  survey_of([
+    sheet("fen", "spring", [1000], "w3"),
+    sheet("fen", "spring", [1000], "w1"),
+    sheet("fen", "spring", [10], "w1"),
+    sheet("fen", "spring", [-1], "w2"),
+    sheet("fen", "spring", [2000], "w3"),
+    sheet("fen", "spring", [5, 5], "w4"),
+    sheet("fen", "spring", [5, 5], "w4"),
+    sheet("moor", "spring", [1000], "w1"),
+    sheet("fen", "summer", [7], "w2"),
+  ])
+}
+
+test "a sheet is missing if it was held back and has no aggregated copy at its site and season" {
+  spring = with_slips().compare("spring")
+  expect spring.n == 20 and ranking(spring) == ["fen"] and left_out(spring) == [("moor", 0)]
+
+  fen = spring.compared[0]
+  expect fen.observed_species == 2 and fen.individuals == 20 and fen.missing_sheets == ["w3", "w2"]
+  expect spring.left_out[0].missing_sheets == ["w1"]
+  expect with_slips().compare("spring", 21).left_out[0].missing_sheets == ["w3", "w2"]
+  expect with_slips().compare("summer").compared[0].missing_sheets.is_empty()
+}
+
+test "a corrected sheet is no longer missing" {
+  var survey = with_slips()
+  _ = survey.submit(sheet("fen", "spring", [0, 0, 4], "w3"))
+
+  spring = survey.compare("spring")
+  fen = spring.compared[0]
+  expect spring.n == 24 and fen.observed_species == 3 and fen.individuals == 24
+  expect fen.missing_sheets == ["w2"]
+}
