@@ -1,0 +1,101 @@
+// Checks comparisons against a slow model, which works from the list of sheets and nothing else.
+import traptally { ComparedSite, Comparison, LeftOutSite, Survey, Transcript }
+
+type Count = Int where 0 <= it <= 4
+
+data Pitfall { ants: Count, bees: Count, moths: Count }
+
+// There are few of each, so that sheets often share them.
+type Site = wood | fen | moor
+type Season = spring | summer
+type Label = w1 | w2 | w3
+type Effort = Int where 1 <= it <= 12
+
+data Visit { site: Site, season: Season, label: Label, counts: Pitfall, has_slip: Bool }
+
+fn Visit.transcript(self) -> Transcript {
+  ants = if @has_slip { 5 } else { Int(@counts.ants) }
+  counts: List<(Text, Int)> = [("ants", ants), ("bees", @counts.bees), ("moths", @counts.moths)]
+  Transcript { label: @label.name, site: @site.name, season: @season.name, counts }
+}
+
+fn survey_of(visits: [Visit]) -> Survey {
+  var survey = Survey.of<Pitfall>()
+  for visit in visits { _ = survey.submit(visit.transcript()) }
+  survey
+}
+
+// These two take the visits to one site in one season.
+fn totals(visits: [Visit]) -> List<Int> {
+  kept = Label.all.filter_map(
+    label => visits.filter(visit => visit.label == label and not visit.has_slip).first()?.counts
+  )
+
+  [kept.sum(each => each.ants), kept.sum(each => each.bees), kept.sum(each => each.moths)]
+}
+
+fn missing(visits: [Visit]) -> List<Text> {
+  var labels = List<Text>()
+  for visit in visits {
+    if visits.all(other => other.label != visit.label or other.has_slip) {
+      _ = labels.push_unique(visit.label.name)
+    }
+  }
+
+  labels
+}
+
+// The estimates come from the package, since spread.tests has their own model.
+fn model(visits: [Visit], season: Season, given: Int?) -> Comparison {
+  in_season = visits.filter(visit => visit.season == season)
+  sites = [Site.fen, Site.moor, Site.wood]
+    .map(site => in_season.filter(visit => visit.site == site))
+    .filter(here => not here.is_empty())
+  n = given else sites.map(here => totals(here).sum()).filter(caught => caught > 0).min()
+
+  var unranked = List<ComparedSite>(), left_out = List<LeftOutSite>()
+  for here in sites {
+    name = here[0].site.name
+    individuals = totals(here).sum()
+    if n is some(size) and individuals >= size {
+      unranked.push(ComparedSite {
+        name,
+        individuals,
+        observed_species: totals(here).count(total => total != 0),
+        estimate: survey_of(here).sample(name, season.name)?.estimate(size) else panic("enough"),
+        clearly_richer_than: [],
+        missing_sheets: missing(here),
+      })
+    } else {
+      left_out.push(LeftOutSite { name, individuals, missing_sheets: missing(here) })
+    }
+  }
+
+  // Each site goes in after all those that are as rich, which are earlier by name.
+  var compared = List<ComparedSite>()
+  for site in unranked {
+    compared.insert(
+      compared.count(other => other.estimate.expected >= site.estimate.expected),
+      site,
+    )
+  }
+
+  for at in 0..compared.size {
+    for other in 0..compared.size {
+      name = copy compared[other].name
+      if compared[at].estimate.low > compared[other].estimate.high + 1 {
+        compared[at].clearly_richer_than.push(name)
+      }
+    }
+  }
+
+  Comparison { n, compared, left_out }
+}
+
+test "a comparison agrees with the model" (visits: List<Visit>, n: Effort) {
+  survey = survey_of(visits)
+  for season in Season.all {
+    expect survey.compare(season.name) == model(visits, season, none)
+    expect survey.compare(season.name, n) == model(visits, season, n)
+  }
+}
