@@ -35,7 +35,6 @@ fn main() {
 week 19: carabus is 488, over its maximum of 99
 fen, spring: [0.000000, 1.000000, 1.666667, 2.000000]
 ```
-demo/main.stet goes on to compare two sites at the same number of individuals.
 
 | Name | What it gives |
 |-|-|
@@ -46,6 +45,8 @@ demo/main.stet goes on to compare two sites at the same number of individuals.
 | `sample.total_of(species)`, `individuals()`, `observed_species()` | One species' total, the whole catch, and the number of species in it. |
 | `sample.curve()` | The expected number of species at index n, for n from 0 to the whole catch, to six decimal places. |
 | `sample.expected_species(n)` | One point of the curve, or none if n is negative or more than the catch. |
+| `sample.estimate(n)` | That point as `expected`, with its `spread` and a likely range from `low` to `high`. It's none for the same n. |
+| `survey.compare(season)`, `compare(season, n)` | The season's sites, ranked at n individuals. It fails with `InvalidEffort` if n is under 1. |
 
 A sheet is submitted as a `Transcript`, because a value of the sheet type couldn't hold an
 overflowing count. Give it each name and count as it was copied, in order, repeats and all. Don't
@@ -65,6 +66,75 @@ exactly, and an empty one is a label like any other.
 A curve takes time in proportion to individuals times species, and 8 bytes for each individual. For
 a million individuals of 200 species, that's a second or two. `expected_species(n)` needs little
 memory, but takes nearly as long as the curve up to n. So for many points, call `curve` once.
+
+## Comparing sites
+```stet
+import field/traptally { Survey, Transcript }
+
+data Pitfall { carabus: u8 = 0, nebria: u8 = 0, cychrus: u8 = 0 }
+
+fn sheet(label: Str, site: Str, counts: [(Text, Int)]) -> Transcript {
+  Transcript { label, site, season: "spring", counts }
+}
+
+fn main() {
+  var survey = Survey.of<Pitfall>()
+  _ = survey.submit(sheet("week 18", "fen", [("carabus", 61), ("nebria", 30), ("cychrus", 9)]))
+  _ = survey.submit(sheet("week 19", "fen", [("carabus", 488)]))
+  _ = survey.submit(sheet("week 18", "wood", [("carabus", 25)]))
+  _ = survey.submit(sheet("week 18", "bog", []))
+
+  spring = survey.compare("spring")
+  if spring.n is some(n) { Console.print("At {n} individuals:") }
+  for site in spring.compared {
+    estimate = site.estimate
+    Console.print("{site.name}: {estimate.expected} species, {estimate.low} to {estimate.high}")
+    for other in site.clearly_richer_than { Console.print("  clearly richer than {other}") }
+    for label in site.missing_sheets { Console.print("  missing {label}") }
+  }
+
+  for site in spring.left_out {
+    Console.print("{site.name}: left out, with a catch of {site.individuals}")
+    for label in site.missing_sheets { Console.print("  missing {label}") }
+  }
+}
+```
+```
+At 25 individuals:
+fen: 2.933948 species, 2.826150 to 3.000000
+  clearly richer than wood
+  missing week 19
+wood: 1.000000 species, 1.000000 to 1.000000
+bog: left out, with a catch of 0
+```
+demo/main.stet is another example.
+
+Unless you give an n, it's the season's smallest catch that isn't 0, and if nothing was caught,
+there's none. So one site with a tiny catch sets n for all of them. Give a larger n to leave it out.
+
+Every site with a sheet in the season is listed, even if all of its sheets were held back.
+- `compared` has the sites that caught at least n, each with its `individuals`, `observed_species`
+  and `estimate`. They're ranked by expected species, highest first, and ties go by name.
+- `left_out` has the others by name, each with its `individuals`. Names are in code point order.
+- A site's `missing_sheets` are the labels that were held back there that season and have no
+  aggregated sheet, in the order first submitted. Their counts aren't in its figures, but they don't
+  stop it from being compared.
+
+A site is clearly richer than another if its low end is more than one whole species above the
+other's high end. **"Clearly richer" is a rule of thumb that assumes individuals are caught
+independently.** It isn't a test of significance. If insects arrive in groups, as ants do, the
+ranges are too narrow.
+
+The spread is the standard deviation of Colwell and others (2012), to within 0.0001. Its square is
+the sum of p² over the species, minus E²/T, where p is a species' chance of being in the subsample
+and E is the sum of those chances. T estimates the site's species as those observed plus
+f₁(f₁−1)/(2(f₂+1)), where f₁ were caught once and f₂ twice, and is at most the number in the
+protocol. The range is the expected species plus or minus twice the spread. It's cut off below at 1,
+and above at n and at the number of species in the protocol. At n = 0, every figure is 0.
+
+A comparison takes time in proportion to sites times species times n. For 1,000 sites of 200 species
+at n = 1,000, that's two or three seconds. Its `clearly_richer_than` lists can have a name for each
+pair of sites.
 
 ## Declaring a sheet
 A maximum can come from the field's type, from a `where` on the record, or from a narrow integer

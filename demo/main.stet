@@ -1,4 +1,4 @@
-// Compares two sites' ground beetles, from pitfall traps that caught very different numbers.
+// Compares sites' ground beetles, from pitfall traps that caught very different numbers.
 import traptally { Survey, Transcript }
 
 type Digit = Int where 0 <= it <= 9
@@ -17,6 +17,8 @@ fn report() -> List<Text> {
     sheet("fen, week 19", "fen", [("carabus", 488), ("nebria", 25)]),
     sheet("fen, week 20", "fen", [("carabus", 52), ("nebria", 14), ("loricera", 2)]),
     sheet("wood, week 18", "wood", [("carabus", 6), ("nebria", 5), ("loricera", 4)]),
+    sheet("heath, week 18", "heath", [("carabus", 40), ("nebria", 0)]),
+    sheet("bog, week 18", "bog", [("carabus", 3)]),
   ]
 
   var survey = Survey.of<Pitfall>(), lines = List<Text>()
@@ -25,14 +27,23 @@ fn report() -> List<Text> {
     for problem in held.problems { lines.push("Held back {held.sheet.label}: {problem}") }
   }
 
-  // The sites are compared at the size of the smallest catch.
-  effort = survey.samples.map((_, sample) => sample.individuals()).min() else return lines
-  for (site, season), sample in survey.samples {
-    expected = sample.expected_species(effort) else panic("every site caught that many")
+  // With no n, the sites are compared at the size of the smallest catch.
+  spring = survey.compare("spring")
+  if spring.n is some(n) { lines.push("Species expected in {n} beetles, in spring:") }
+  for site in spring.compared {
+    estimate = site.estimate
     lines.push(
-      "{site}, {season}: {sample.observed_species()} species in {sample.individuals()} beetles, "
-        + "{expected} expected in {effort}"
+      "{site.name}: {estimate.expected}, likely {estimate.low} to {estimate.high}, "
+        + "from {site.observed_species} species in {site.individuals} beetles"
     )
+
+    for other in site.clearly_richer_than { lines.push("  clearly richer than {other}") }
+    for label in site.missing_sheets { lines.push("  missing {label}") }
+  }
+
+  for site in spring.left_out {
+    lines.push("{site.name}: left out, with {site.individuals} beetles")
+    for label in site.missing_sheets { lines.push("  missing {label}") }
   }
 
   lines

@@ -59,11 +59,14 @@ readme_block() { awk -v n="$1" '/^```/ { fence++; next } fence == 2 * n - 1' "$p
 readme_block 1 >main.stet
 prints "$(readme_block 2)"
 
-readme_block 3 | show_limits Malaise
+readme_block 3 >main.stet
+prints "$(readme_block 4)"
+
+readme_block 5 | show_limits Malaise
 prints "syrphus 0 to 199
 bombus 0 to 40"
 
-readme_block 3 | show_limits SmallMalaise
+readme_block 5 | show_limits SmallMalaise
 prints "syrphus 0 to 7
 bombus 0 to 40"
 
