@@ -49,6 +49,64 @@ pub proof fn absent_is_never_found(total: Int, n: Int) {
   claim missed_chance(total, 0, n) == total * 1_000_000_000_000
 }
 
+// Rounding never takes a point outside the limits that a likely range is cut off at.
+pub proof fn is_within_limits(counts: [Int], n: Int) {
+  require is_catch(counts), 1 <= n <= counts.sum()
+  claim 1_000_000 <= richness_units(counts, n) <= min(n, counts.size) * 1_000_000
+
+  total = counts.sum()
+  is_at_least_one(counts, n)
+  prove every count in counts {
+    found_chance(total, count, n) <= count * n * 1_000_000_000_000
+  } by {
+    chance_grows_slowly(total, count, n)
+  }
+
+  sum_scaled(counts, n * 1_000_000_000_000, count => count, count => count * n * 1_000_000_000_000)
+  sum_le(counts, count => found_chance(total, count, n), count => count * n * 1_000_000_000_000)
+  sum_bounds(counts, count => found_chance(total, count, n), 0, total * 1_000_000_000_000)
+}
+
+proof fn is_at_least_one(counts: [Int], n: Int) {
+  require is_catch(counts), 1 <= n <= counts.sum()
+  claim richness_units(counts, n) >= 1_000_000
+
+  if n == 1 {
+    is_one_at_one(counts)
+  } else {
+    is_at_least_one(counts, n - 1)
+    never_decreases(counts, n - 1)
+  }
+}
+
+// No draw adds more to a species' chance than the first one does.
+proof fn chance_grows_slowly(total: Int, count: Int, n: Int) {
+  require 0 <= count <= total, 0 <= n <= total
+  claim found_chance(total, count, n) <= count * n * 1_000_000_000_000
+
+  if count == 0 {
+    absent_is_never_found(total, n)
+  } else if n > 0 {
+    chance_grows_slowly(total, count, n - 1)
+    draw_adds_little(
+      missed_chance(total, count, n - 1),
+      total - count * (n - 1),
+      count,
+      total - n + 1,
+    )
+  }
+}
+
+proof fn draw_adds_little(missed: Int, least: Int, count: Int, left: Int) {
+  require missed >= 0, missed >= least * 1_000_000_000_000, count > 0, least <= left, left > 0
+  claim missed * max(left - count, 0) / left >= (least - count) * 1_000_000_000_000
+
+  if least > count {
+    prove least * (left - count) >= (least - count) * left
+    prove missed * (left - count) >= (least - count) * 1_000_000_000_000 * left
+  }
+}
+
 // The number of ways to draw n individuals, one after another, from a pool.
 spec fn ways(pool: Int, n: Int) -> Int {
   claim result >= 0

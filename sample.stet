@@ -1,6 +1,6 @@
 // The aggregate of the accepted sheets from one site in one season.
 import ./curve_laws { is_expected_richness }
-import ./spread { Estimate }
+import ./spread { Estimate, is_estimate }
 import ./rarefaction { Richness, is_catch, max_individuals, richness_units }
 
 // `species` has the protocol's field names, and `totals` has how many of each were caught. `sheets`
@@ -124,6 +124,15 @@ pub fn Sample.expected_species(self, n: Int) -> Richness? {
 // Returns one point of the curve, with its spread and its likely range. Returns none if n is
 // negative or more than were caught.
 pub fn Sample.estimate(self, n: Int) -> Estimate? {
+  claim never panics
+  claim (result is not none) == (0 <= n <= @individuals())
+  claim if result is some(figures) { is_estimate(figures, @totals, n) }
+
+  // A range always contains its expected species, which is the curve's own point.
+  claim if result is some(figures) {
+    figures.low <= figures.expected <= figures.high and figures.expected == @curve()[n]
+  }
+
   if not (0 <= n <= @individuals()) { return none }
   spread.estimate(@totals, n)
 }

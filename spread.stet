@@ -1,5 +1,8 @@
 // Says how sure a point of the curve is, by the standard deviation of Colwell and others (2012).
-import ./rarefaction { Richness, is_catch, resolution, subsample, units_per_species }
+import ./curve_laws
+import ./rarefaction {
+  Richness, is_catch, max_individuals, resolution, richness_units, subsample, units_per_species,
+}
 
 // The expected number of species in a subsample, its standard deviation, and its likely range.
 pub data Estimate { expected: Richness, spread: Richness, low: Richness, high: Richness }
@@ -7,8 +10,11 @@ pub data Estimate { expected: Richness, spread: Richness, low: Richness, high: R
 // `counts` has the number that were caught of each of the protocol's species.
 pub fn estimate(counts: [Int], n: Int) -> Estimate {
   proved require is_catch(counts), 0 <= n <= counts.sum()
+  claim never panics
+  claim is_estimate(result, counts, n)
 
   if n == 0 { return Estimate { expected: 0, spread: 0, low: 0, high: 0 } }
+  proof curve_laws.is_within_limits(counts, n)
   drawn = subsample(counts, n)
   spread = standard_deviation(drawn.chances, unseen_species(counts))
   Estimate {
@@ -24,6 +30,10 @@ data Fraction { numerator: i128, denominator: i128 }
 // Estimates how many of the protocol's species live at the site but weren't caught. With those that
 // were, that makes T, the bias-corrected Chao1 estimate.
 fn unseen_species(counts: [Int]) -> Fraction {
+  proved require is_catch(counts)
+  claim never panics
+  claim fits(result)
+
   never_caught = i128(counts.count(count => count == 0))
   once = i128(counts.count(count => count == 1))
   twice = i128(counts.count(count => count == 2))
@@ -36,8 +46,14 @@ fn unseen_species(counts: [Int]) -> Fraction {
 // as the squares of how far each of the T species' chances is from their mean, E/T. An unseen
 // species' chance is 0.
 fn standard_deviation(chances: [Int], unseen: Fraction) -> Richness {
+  proved require 1 <= chances.size <= max_individuals, fits(unseen)
+  proved require every chance in chances { 0 <= chance <= resolution }
+  claim never panics
+  claim 0 <= result.units <= 1 << 43
+
   all_species = chances.size * unseen.denominator + unseen.numerator
   mean = chances.sum(chance => i128(chance)) * unseen.denominator / all_species
+  proof variance_fits(chances, unseen, mean)
   variance = chances.sum(chance => (chance - mean) * (chance - mean))
     + unseen.numerator * mean / unseen.denominator * mean
 
@@ -47,11 +63,61 @@ fn standard_deviation(chances: [Int], unseen: Fraction) -> Richness {
 
 // Rounds down. An i128 has no `isqrt`.
 fn square_root(square: i128) -> Int {
+  proved require 0 <= square < 1 << 124
+  claim never panics
+  claim 0 <= result < 1 << 62 and result * result <= square < (result + 1) * (result + 1)
+
   var low = 0, high = 1 << 62
   while high - low > 1 {
+    invariant 0 <= low < high <= 1 << 62 and low * low <= square < high * high
+    decreases high - low
+
     middle = low + (high - low) / 2
     if i128(middle) * middle <= square { low = middle } else { high = middle }
   }
 
   low
+}
+
+// The claims are written in terms of these definitions.
+
+// This leaves the spread's value to the tests, and says what the other figures are, given that.
+pub spec fn is_estimate(figures: Estimate, counts: [Int], n: Int) -> Bool {
+  expected = figures.expected.units
+  spread = figures.spread.units
+  expected == richness_units(counts, n)
+    and figures.low.units <= expected <= figures.high.units
+    and if n == 0 {
+      expected == 0 and spread == 0 and figures.low == 0 and figures.high == 0
+    } else {
+      spread >= 0
+        and figures.low.units == max(expected - 2 * spread, 1_000_000)
+        and figures.high.units == min(expected + 2 * spread, min(n, counts.size) * 1_000_000)
+    }
+}
+
+spec fn fits(unseen: Fraction) -> Bool {
+  0 <= unseen.numerator <= max_individuals * max_individuals
+    and 1 <= unseen.denominator <= 2 * (max_individuals + 1)
+}
+
+// Each of the variance's two parts is at most 1 for each species that was caught.
+proof fn variance_fits(chances: [Int], unseen: Fraction, mean: Int) {
+  spec all_species = chances.size * unseen.denominator + unseen.numerator
+  spec most = max_individuals * resolution * resolution
+
+  require 1 <= chances.size <= max_individuals, fits(unseen)
+  require every chance in chances { 0 <= chance <= resolution }
+  require mean == chances.sum() * unseen.denominator / all_species
+
+  claim 0 <= mean <= resolution
+  claim 0 <= chances.sum(chance => (chance - mean) * (chance - mean)) <= most
+  claim 0 <= unseen.numerator * mean / unseen.denominator * mean <= most
+
+  prove 0 <= chances.sum() <= chances.size * resolution
+  prove mean >= 0 and mean * all_species <= chances.sum() * unseen.denominator
+  prove mean <= resolution
+  prove unseen.numerator * mean <= chances.sum() * unseen.denominator
+  prove unseen.numerator * mean / unseen.denominator <= chances.sum()
+  sum_bounds(chances, chance => (chance - mean) * (chance - mean), 0, resolution * resolution)
 }
