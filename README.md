@@ -173,8 +173,18 @@ These hold for any list of fields and limits, and for every call that returns.
   species whose total isn't 0. `expected_species` gives the same points.
 - Each point is within 0.000001 of Hurlbert's formula for drawing without replacement, if the
   protocol has at most 500,000 species.
-- `curve` and `expected_species` never overflow or panic, and nor does `submit` for a survey's first
-  2⁶³ − 1 sheets. That doesn't cover running out of memory, as the curve of a huge catch would.
+- `estimate` answers for each n from 0 to the catch, and for no other. Its expected species is the
+  curve's own point, and its range always contains that. The range follows from the spread as above.
+- A comparison is refused exactly when n is under 1. Otherwise it has your n, or else the season's
+  smallest catch that isn't 0. Every site with a sheet in the season is listed exactly once, and no
+  other is. A site is compared exactly when there's an n and it caught at least that many, and then
+  has its own catch, observed species, and expected species and range at that n.
+- Compared sites are ranked by expected species and then by name, and the others are in order of
+  name. A site names exactly those that it's clearly richer than, and never itself or one above it.
+- A site's missing sheets are exactly its held-back labels that have no aggregated sheet.
+- `curve`, `expected_species`, `estimate` and `compare` never overflow or panic, and nor does
+  `submit` for a survey's first 2⁶³ − 1 sheets. That doesn't cover running out of memory, as the
+  curve of a huge catch would.
 
 The proofs start from the list of fields and limits. These are only tested:
 - Reading that list from a sheet type, including one that narrows another.
@@ -182,5 +192,8 @@ The proofs start from the list of fields and limits. These are only tested:
   a separate project.
 - The wording of problems, the order of a sheet's other problems, and the order of samples.
 - That Hurlbert's formula agrees with averaging over every subsample.
+- The spread's value, including T. It's compared with the formula in exact fractions.
+- That missing sheets and clearly poorer sites are each listed once and in order, and that the order
+  of names is by code point.
 
 The proofs also need the fields to have different names, which is checked when a survey is made.

@@ -30,12 +30,57 @@ InvalidEffort is Shown {
 // Ranks the sites that caught at least n individuals in a season, and lists its other sites apart.
 // Without an n, it uses the smallest catch that isn't 0. Fails if n is under 1.
 pub fn Survey.compare(self, season: Str, n: Int? = none) -> Comparison fails InvalidEffort {
+  claim never panics
+  claim fails == (n is some(given) and given < 1)
+  claim if succeeds {
+    if n is none { is_smallest_catch(result.n, self, season) } else { result.n == n }
+  }
+
+  // Every site with a sheet in the season is listed exactly once, and no other is.
+  claim if succeeds {
+    every name: Text {
+      result.compared.count(site => site.name == name)
+          + result.left_out.count(site => site.name == name)
+        == if has_sheet(self, name, season) { 1 } else { 0 }
+    }
+  }
+
+  claim if succeeds {
+    (every site in result.compared { is_compared(site, self, season, result.n) })
+      and every site in result.left_out { is_left_out(site, self, season, result.n) }
+  }
+
+  claim if succeeds { is_ranked(result.compared) and names_poorer(result.compared) }
+  claim if succeeds {
+    every at in 1..result.left_out.size { result.left_out[at - 1].name <= result.left_out[at].name }
+  }
+
+  // A site is never clearly richer than itself, or than one ranked above it.
+  claim if succeeds {
+    every rank, site in result.compared {
+      every above in 0..=rank {
+        not site.clearly_richer_than.has(result.compared[above].name)
+      }
+    }
+  }
+
   if n is some(given) and given < 1 { fail InvalidEffort { n: given } }
   effort = n else smallest_catch(self, season)
 
   var compared = List<ComparedSite>(), left_out = List<LeftOutSite>()
-  for name, labels in missing_by_site(self, season) {
+  sites = missing_by_site(self, season)
+  for name, labels in sites {
+    invariant every other: Text {
+      compared.count(site => site.name == other) + left_out.count(site => site.name == other)
+        == if sites.has(other) and not _rest.has(other) { 1 } else { 0 }
+    }
+
+    invariant every site in compared { is_compared(site, self, season, effort) }
+    invariant every site in left_out { is_left_out(site, self, season, effort) }
+
     missing_sheets = labels.keys()
+    prove every label: Text { missing_sheets.has(label) == labels.has(label) }
+    prove lists_missing(missing_sheets, self, name, season)
     found = @sample(name, season)
     individuals = found?.individuals() else 0
     if found is some(sample) and effort is some(size) and sample.estimate(size) is some(estimate) {
@@ -47,17 +92,35 @@ pub fn Survey.compare(self, season: Str, n: Int? = none) -> Comparison fails Inv
         clearly_richer_than: [],
         missing_sheets,
       })
+
+      prove is_compared(compared[compared.size - 1], self, season, effort)
     } else {
       left_out.push(LeftOutSite { name, individuals, missing_sheets })
+      prove is_left_out(left_out[left_out.size - 1], self, season, effort)
     }
   }
 
   left_out.sort_by(site => site.name[..])
-  Comparison { n: effort, compared: ranked(compared), left_out }
+  compared = ranked(compared)
+  proof only_names_lower_ranks(compared)
+  Comparison { n: effort, compared, left_out }
 }
 
 // Puts the sites in order, and fills in which others each one is clearly richer than.
 fn ranked(take sites: List<ComparedSite>) -> List<ComparedSite> {
+  proved require every site in sites { has_ordered_range(site.estimate) }
+  claim never panics
+  claim is_ranked(result) and names_poorer(result)
+  claim every name: Text {
+    result.count(site => site.name == name) == (old sites).count(site => site.name == name)
+  }
+
+  claim every site in result {
+    any before in old sites {
+      identical(site, ComparedSite { ..before, clearly_richer_than: site.clearly_richer_than })
+    }
+  }
+
   in_order = sites.sorted_by(site => (-site.estimate.expected, site.name[..]))
   in_order.map(site => ComparedSite {
     ..site,
@@ -67,11 +130,20 @@ fn ranked(take sites: List<ComparedSite>) -> List<ComparedSite> {
 
 // Returns the names of the sites whose ranges end more than one whole species below this one's.
 fn clearly_poorer(estimate: Estimate, sites: [ComparedSite]) -> List<Text> {
+  claim every name: Text {
+    result.has(name) == any other in sites {
+      other.name == name and estimate.low.units > other.estimate.high.units + 1_000_000
+    }
+  }
+
   sites.filter_map(other => if estimate.low - other.estimate.high > 1 { other.name } else { none })
 }
 
 // Returns none if no site caught anything.
 fn smallest_catch(survey: Survey, season: Str) -> Int? {
+  claim never panics
+  claim is_smallest_catch(result, survey, season)
+
   var smallest: Int? = none
   for place, sample in survey.samples {
     individuals = sample.individuals()
@@ -86,12 +158,37 @@ fn smallest_catch(survey: Survey, season: Str) -> Int? {
 // Returns the labels of the missing sheets at each of a season's sites. That includes a site with
 // none missing, and one that has no sample because its sheets were all held back.
 fn missing_by_site(survey: Survey, season: Str) -> Map<Text, Set<Text>> {
+  claim never panics
+  claim every name: Text { result.has(name) == has_sheet(survey, name, season) }
+  claim every name, labels in result {
+    every label: Text { labels.has(label) == is_missing(survey, name, season, label) }
+  }
+
   var sites = Map<Text, Set<Text>>()
   for place, _ in survey.samples {
+    invariant every name: Text {
+      sites.has(name) == (survey.samples.has((name, season)) and not _rest.has((name, season)))
+    }
+
+    invariant every _, labels in sites { labels.is_empty() }
+
     if place.1 == season { sites[place.0] = Set() }
   }
 
-  for held in survey.held_back {
+  for at, held in survey.held_back {
+    invariant every name: Text {
+      sites.has(name)
+        == (survey.samples.has((name, season)) or has_site(survey.held_back[..at], name, season))
+    }
+
+    invariant every name, labels in sites {
+      every label: Text {
+        labels.has(label)
+          == (not is_aggregated(survey, name, season, label)
+            and has_label(survey.held_back[..at], name, season, label))
+      }
+    }
+
     sheet = held.sheet
     if sheet.season == season
         and survey.sample(sheet.site, season)?.labels.get(sheet.label) is none {
@@ -100,4 +197,104 @@ fn missing_by_site(survey: Survey, season: Str) -> Map<Text, Set<Text>> {
   }
 
   sites
+}
+
+// The claims are written in terms of these definitions.
+
+spec fn has_site(held_back: [HeldBack], site: Str, season: Str) -> Bool {
+  any held in held_back { held.sheet.site == site and held.sheet.season == season }
+}
+
+spec fn has_label(held_back: [HeldBack], site: Str, season: Str, label: Str) -> Bool {
+  any held in held_back {
+    held.sheet.site == site and held.sheet.season == season and held.sheet.label == label
+  }
+}
+
+spec fn has_sheet(survey: Survey, site: Str, season: Str) -> Bool {
+  survey.samples.has((site, season)) or has_site(survey.held_back, site, season)
+}
+
+spec fn catch_at(survey: Survey, site: Str, season: Str) -> Int {
+  if survey.samples.get((site, season)) is some(sample) { sample.totals.sum() } else { 0 }
+}
+
+spec fn is_smallest_catch(n: Int?, survey: Survey, season: Str) -> Bool {
+  (every place, sample in survey.samples {
+    if place.1 == season and sample.totals.sum() > 0 {
+      n is some(size) and size <= sample.totals.sum()
+    }
+  })
+    and if n is some(size) {
+      size > 0 and any place, sample in survey.samples {
+        place.1 == season and sample.totals.sum() == size
+      }
+    }
+}
+
+spec fn is_aggregated(survey: Survey, site: Str, season: Str, label: Str) -> Bool {
+  survey.samples.get((site, season)) is some(sample) and sample.labels.has(label)
+}
+
+spec fn is_missing(survey: Survey, site: Str, season: Str, label: Str) -> Bool {
+  not is_aggregated(survey, site, season, label)
+    and has_label(survey.held_back, site, season, label)
+}
+
+spec fn lists_missing(labels: [Text], survey: Survey, site: Str, season: Str) -> Bool {
+  every label: Text { labels.has(label) == is_missing(survey, site, season, label) }
+}
+
+spec fn is_compared(site: ComparedSite, survey: Survey, season: Str, n: Int?) -> Bool {
+  survey.samples.get((site.name, season)) is some(sample)
+    and n is some(size)
+    and site.individuals == sample.totals.sum()
+    and site.individuals >= size
+    and site.observed_species == sample.totals.count(total => total > 0)
+    and is_estimate(site.estimate, sample.totals, size)
+    and lists_missing(site.missing_sheets, survey, site.name, season)
+}
+
+spec fn is_left_out(site: LeftOutSite, survey: Survey, season: Str, n: Int?) -> Bool {
+  site.individuals == catch_at(survey, site.name, season)
+    and (if n is some(size) { site.individuals < size })
+    and lists_missing(site.missing_sheets, survey, site.name, season)
+}
+
+spec fn is_ranked(sites: [ComparedSite]) -> Bool {
+  every rank, site in sites {
+    every above in sites[..rank] {
+      above.estimate.expected > site.estimate.expected
+        or (above.estimate.expected == site.estimate.expected and above.name <= site.name)
+    }
+  }
+}
+
+spec fn names_poorer(sites: [ComparedSite]) -> Bool {
+  every site in sites {
+    every name: Text {
+      site.clearly_richer_than.has(name) == any other in sites {
+        other.name == name and site.estimate.low.units > other.estimate.high.units + 1_000_000
+      }
+    }
+  }
+}
+
+spec fn has_ordered_range(estimate: Estimate) -> Bool {
+  0 <= estimate.low <= estimate.expected <= estimate.high
+}
+
+proof fn only_names_lower_ranks(sites: [ComparedSite]) {
+  require is_ranked(sites), names_poorer(sites)
+  require every site in sites { has_ordered_range(site.estimate) }
+  require every name: Text { sites.count(site => site.name == name) <= 1 }
+  claim every rank, site in sites {
+    every above in 0..=rank { not site.clearly_richer_than.has(sites[above].name) }
+  }
+
+  prove every i, site in sites {
+    every j, other in sites { i == j or site.name != other.name }
+  } by {
+    prove sites.count(each => each.name == site.name) <= 1
+  }
 }

@@ -35,6 +35,42 @@ pub fn no_sheet_counts_twice(
     or (last.site, last.season, last.label) != (first.site, first.season, first.label)
 }
 
+// No sheet drops out of its season's comparison in silence. Its site is listed, and if no sheet
+// with its label is in that site's totals, the site says that it's missing.
+pub fn sheet_is_counted_or_missing(take survey: Survey, sheet: Transcript) -> Bool {
+  claim result
+
+  var after = take survey
+  _ = after.submit(sheet)
+  is_counted =
+    after.sample(sheet.site, sheet.season) is some(sample) and sample.labels.has(sheet.label)
+  comparison = after.compare(sheet.season) catch _ { return false }
+  prove is_counted or (after.held_back.last() is some(held) and identical(held.sheet, sheet))
+  prove is_counted or any held in after.held_back {
+    held.sheet.site == sheet.site
+      and held.sheet.season == sheet.season
+      and held.sheet.label == sheet.label
+  }
+
+  prove comparison.compared.count(site => site.name == sheet.site)
+      + comparison.left_out.count(site => site.name == sheet.site)
+    == 1
+  prove every site in comparison.compared {
+    site.name != sheet.site or site.missing_sheets.has(sheet.label) != is_counted
+  }
+
+  prove every site in comparison.left_out {
+    site.name != sheet.site or site.missing_sheets.has(sheet.label) != is_counted
+  }
+
+  comparison.compared.any(
+    site => site.name == sheet.site and site.missing_sheets.has(sheet.label) != is_counted
+  )
+    or comparison.left_out.any(
+      site => site.name == sheet.site and site.missing_sheets.has(sheet.label) != is_counted
+    )
+}
+
 // No sheet can crash a survey, whatever is written on it, for as long as sheets can be numbered.
 pub fn submit_never_panics(edit survey: Survey, sheet: Transcript) {
   require survey.submitted < Int.max_value()

@@ -9,7 +9,7 @@ import ./screening {
   lists_each_once, lists_repeats, problems_with, written,
 }
 
-import ./spread { Estimate }
+import ./spread { Estimate, is_estimate }
 
 // A sheet as it was copied, with each name and count in the order written. It isn't a value of the
 // protocol's sheet type, because that type can't hold a count that's too large, or a name that's
