@@ -63,7 +63,6 @@ pub proof fn is_within_limits(counts: [Int], n: Int) {
   }
 
   sum_scaled(counts, n * 1_000_000_000_000, count => count, count => count * n * 1_000_000_000_000)
-  sum_le(counts, count => found_chance(total, count, n), count => count * n * 1_000_000_000_000)
   sum_bounds(counts, count => found_chance(total, count, n), 0, total * 1_000_000_000_000)
 }
 
@@ -84,9 +83,7 @@ proof fn chance_grows_slowly(total: Int, count: Int, n: Int) {
   require 0 <= count <= total, 0 <= n <= total
   claim found_chance(total, count, n) <= count * n * 1_000_000_000_000
 
-  if count == 0 {
-    absent_is_never_found(total, n)
-  } else if n > 0 {
+  if count > 0 and n > 0 {
     chance_grows_slowly(total, count, n - 1)
     draw_adds_little(
       missed_chance(total, count, n - 1),
@@ -100,11 +97,6 @@ proof fn chance_grows_slowly(total: Int, count: Int, n: Int) {
 proof fn draw_adds_little(missed: Int, least: Int, count: Int, left: Int) {
   require missed >= 0, missed >= least * 1_000_000_000_000, count > 0, least <= left, left > 0
   claim missed * max(left - count, 0) / left >= (least - count) * 1_000_000_000_000
-
-  if least > count {
-    prove least * (left - count) >= (least - count) * left
-    prove missed * (left - count) >= (least - count) * 1_000_000_000_000 * left
-  }
 }
 
 // The number of ways to draw n individuals, one after another, from a pool.

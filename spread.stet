@@ -69,6 +69,7 @@ fn square_root(square: i128) -> Int {
 
   var low = 0, high = 1 << 62
   while high - low > 1 {
+    // The root is at least `low`, and less than `high`.
     invariant 0 <= low < high <= 1 << 62 and low * low <= square < high * high
     decreases high - low
 
@@ -115,9 +116,6 @@ proof fn variance_fits(chances: [Int], unseen: Fraction, mean: Int) {
   claim 0 <= unseen.numerator * mean / unseen.denominator * mean <= most
 
   prove 0 <= chances.sum() <= chances.size * resolution
-  prove mean >= 0 and mean * all_species <= chances.sum() * unseen.denominator
   prove mean <= resolution
-  prove unseen.numerator * mean <= chances.sum() * unseen.denominator
-  prove unseen.numerator * mean / unseen.denominator <= chances.sum()
   sum_bounds(chances, chance => (chance - mean) * (chance - mean), 0, resolution * resolution)
 }
