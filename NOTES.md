@@ -1,9 +1,7 @@
 # Notes
 
 ## Open questions about the spec
-- Is the E in a spread's E²/T the expectation before it's rounded to six places? It's taken to be.
-  With the rounded E, the square could be negative, and an even catch such as 3, 3, 3 could get a
-  spread near 0.001 where the formula gives 0. The range and the ranking use E as it's given.
+There are none.
 
 ## Rules that must always hold
 1. A sheet with any count over its declared maximum adds nothing to any total, even if that species

@@ -127,10 +127,11 @@ ranges are too narrow.
 
 The spread is the standard deviation of Colwell and others (2012), to within 0.0001. Its square is
 the sum of p² over the species, minus E²/T, where p is a species' chance of being in the subsample
-and E is the sum of those chances. T estimates the site's species as those observed plus
-f₁(f₁−1)/(2(f₂+1)), where f₁ were caught once and f₂ twice, and is at most the number in the
-protocol. The range is the expected species plus or minus twice the spread. It's cut off below at 1,
-and above at n and at the number of species in the protocol. At n = 0, every figure is 0.
+and E is the sum of those chances, before it's rounded. T estimates the site's species as those
+observed plus f₁(f₁−1)/(2(f₂+1)), where f₁ were caught once and f₂ twice, and is at most the number
+in the protocol. The range is the expected species plus or minus twice the spread. It's cut off
+below at 1, and above at n and at the number of species in the protocol. At n = 0, every figure
+is 0.
 
 A comparison takes time in proportion to sites times species times n. For 1,000 sites of 200 species
 at n = 1,000, that's two or three seconds. Its `clearly_richer_than` lists can have a name for each
