@@ -1,7 +1,12 @@
 # Notes
 
 ## Open questions about the spec
-There are none.
+- What should a rename do if both names have an aggregated sheet with the same season and label?
+  Joining them would break rule 8, and might count one paper sheet twice, so the whole rename is
+  refused. So a sheet that was typed under "Fen", and then again under "fen", can't be mended by a
+  rename. Should there be a way to withdraw one of the two?
+- What should a rename do if a joined sample would have over 10¹² individuals? No sample may, and
+  no count may be cut down, so the whole rename is refused.
 
 ## Rules that must always hold
 1. A sheet with any count over its declared maximum adds nothing to any total, even if that species
@@ -20,6 +25,8 @@ There are none.
    all have the same n, and none caught fewer.
 10. A range always contains its expected species, which is the curve's own point.
 11. A site is never clearly richer than itself, or than one ranked above it.
+12. After a rename, nothing is listed under the old name, and every site but those two is as it was.
+13. A refused rename changes nothing.
 
 ## Other rules
 - A season is a name that the caller gives. Sites, seasons and species are compared exactly, so
@@ -33,9 +40,13 @@ There are none.
 - A sheet's problems are listed in the order of the protocol's fields, and then its unknown names as
   first written. A repeated species comes before its counts that break a limit, which are in the
   order written. A repeated unknown name is only listed as unknown.
-- "it repeats sheet 1" comes after any other problems. A sheet that was held back stays listed as it
-  was, even once a corrected copy is aggregated.
+- "it repeats sheet 1" comes after any other problems. A sheet that was held back stays listed with
+  the same problems, even once a corrected copy is aggregated or its site is renamed.
 - A sheet that would take a sample past 10¹² individuals is listed with that limit and no field,
   since no one box is at fault.
 - An n under 1 is refused even for a season with no sheets.
 - A sheet counts as missing whatever it was held back for, even if all of its counts are 0.
+- A refused rename gives one reason. If the two names are the same, that's the reason, even if no
+  sheet has that name. Otherwise it's about the first of the old name's samples that can't be
+  joined: its first label that the new name has too, or else the limit on individuals.
+- A site's new name can be any text, even an empty one, as on a sheet.
