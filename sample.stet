@@ -41,6 +41,21 @@ internal fn Sample.add(edit self, sheet_number: Int, label: Str, counts: [Int]) 
   @labels[label] = sheet_number
 }
 
+// Adds all of another sample's sheets, and lists the sheets of both by number.
+internal fn Sample.merge(edit self, take other: Sample) {
+  proved require @species == other.species
+  proved require every label, _ in other.labels { not @labels.has(label) }
+  proved require @totals.sum() + other.totals.sum() <= max_individuals
+
+  for at, count in other.totals { @totals[at] += count }
+
+  var labeled = replace(edit @labels, Map()).into_list()
+  labeled.append((take other.labels).into_list())
+  labeled.sort_by_int(((_, number)) => number)
+  @labels = Map.of_pairs(labeled)
+  @sheets = @labels.values()
+}
+
 // Returns how many of a species were caught, or none if the protocol has no such field.
 pub fn Sample.total_of(self, species: Str) -> Int? {
   claim (result is none) == every name in @species { name != species }
