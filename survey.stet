@@ -1,5 +1,5 @@
 // Takes in one protocol's sheets, and either aggregates each one or holds it back.
-part comparison
+part comparison, renaming
 
 import ./protocol { Field, Sheet, fields_of, has_distinct_names }
 import ./rarefaction { max_individuals }

@@ -26,3 +26,5 @@ pub type Comparison = survey.Comparison
 pub type ComparedSite = survey.ComparedSite
 pub type LeftOutSite = survey.LeftOutSite
 pub type InvalidEffort = survey.InvalidEffort
+
+pub type RefusedRename = survey.RefusedRename
