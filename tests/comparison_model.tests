@@ -99,3 +99,23 @@ test "a comparison agrees with the model" (visits: List<Visit>, n: Effort) {
     expect survey.compare(season.name, n) == model(visits, season, n)
   }
 }
+
+test "a comparison follows from the renamed sheets" (visits: List<Visit>, from: Site, to: Site) {
+  var survey = survey_of(visits)
+  is_refused = {
+    _ = survey.rename_site(from.name, to.name)
+    false
+  } catch _ {
+    true
+  }
+
+  renamed = visits.map(visit => if visit.site == from and not is_refused {
+    Visit { ..visit, site: to }
+  } else {
+    visit
+  })
+
+  for season in Season.all {
+    expect survey.compare(season.name) == model(renamed, season, none)
+  }
+}
