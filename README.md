@@ -47,6 +47,7 @@ fen, spring: [0.000000, 1.000000, 1.666667, 2.000000]
 | `sample.expected_species(n)` | One point of the curve, or none if n is negative or more than the catch. |
 | `sample.estimate(n)` | That point as `expected`, with its `spread` and a likely range from `low` to `high`. It's none for the same n. |
 | `survey.compare(season)`, `compare(season, n)` | The season's sites, ranked at n individuals. It fails with `InvalidEffort` if n is under 1. |
+| `survey.rename_site(old_name, new_name)` | Moves a site's sheets to another name, and gives how many there were. It can fail with `RefusedRename`. |
 
 A sheet is submitted as a `Transcript`, because a value of the sheet type couldn't hold an
 overflowing count. Give it each name and count as it was copied, in order, repeats and all. Don't
@@ -136,6 +137,66 @@ is 0.
 A comparison takes time in proportion to sites times species times n. For 1,000 sites of 200 species
 at n = 1,000, that's two or three seconds. Its `clearly_richer_than` lists can have a name for each
 pair of sites.
+
+## Renaming a site
+Names are compared exactly, so "Fen" typed for "fen" makes a site of its own. To mend that, give
+`rename_site` the old name and then the new one.
+
+```stet
+import field/traptally { Survey, Transcript }
+
+data Pitfall { carabus: u8 }
+
+fn sheet(label: Str, site: Str, carabus: Int) -> Transcript {
+  Transcript { label, site, season: "spring", counts: [("carabus", carabus)] }
+}
+
+fn main() {
+  var survey = Survey.of<Pitfall>()
+  _ = survey.submit(sheet("week 18", "fen", 61))
+  _ = survey.submit(sheet("week 19", "Fen", 2))
+  _ = survey.submit(sheet("week 20", "Fen", 488))
+
+  for typed in ["Fen", "FEN"] {
+    moved = survey.rename_site(typed, "fen") catch reason {
+      Console.print("{typed} wasn't renamed: {reason}")
+      continue
+    }
+
+    Console.print("{typed} was renamed on {moved} sheets")
+  }
+
+  for (site, season), sample in survey.samples {
+    Console.print("{site}, {season}: {sample.individuals()} individuals on sheets {sample.sheets}")
+  }
+}
+```
+```
+Fen was renamed on 2 sheets
+FEN wasn't renamed: no sheet has the site "FEN"
+fen, spring: 63 individuals on sheets [0, 1]
+```
+
+Every sheet submitted so far under the old name moves, in every season, and keeps its number, label,
+season and counts. One that was held back is counted too, and stays in its place in `held_back` with
+the same problems. The rename isn't remembered, so a later sheet with the old name starts that site
+afresh.
+
+Where both names have a sample in a season, the two become one. Their totals are added, and their
+sheets are listed by number. **A merge can't be undone**, since renaming back would move both names'
+sheets. Samples are still listed in the order of their first aggregated sheet.
+
+A refused rename changes nothing, in any season.
+
+| `RefusedRename` | When |
+|-|-|
+| `:same_name(site)` | The two names are the same. |
+| `:unknown_site(site)` | No sheet has the old name. |
+| `:shared_label(season, label)` | Both names have an aggregated sheet with that season and label. They may be one paper sheet, which mustn't count twice. |
+| `:too_many_individuals(season, limit)` | The merged sample would have over 10¹² individuals. |
+
+A rename takes time roughly in proportion to the survey's size. For 100,000 sheets, that's a few
+hundredths of a second, or up to a fifth of a second with 200 species.
 
 ## Declaring a sheet
 A maximum can come from the field's type, from a `where` on the record, or from a narrow integer

@@ -62,11 +62,14 @@ prints "$(readme_block 2)"
 readme_block 3 >main.stet
 prints "$(readme_block 4)"
 
-readme_block 5 | show_limits Malaise
+readme_block 5 >main.stet
+prints "$(readme_block 6)"
+
+readme_block 7 | show_limits Malaise
 prints "syrphus 0 to 199
 bombus 0 to 40"
 
-readme_block 5 | show_limits SmallMalaise
+readme_block 7 | show_limits SmallMalaise
 prints "syrphus 0 to 7
 bombus 0 to 40"
 
@@ -90,7 +93,7 @@ refuses 'data Pitfall { carabus: u8 } where carabus >= 9, carabus <= 3' \
 refuses 'type Pitfall = (u8, u8)' "A sheet's fields need names"
 refuses 'data Pitfall { collector: Text = "", carabus: u8 }' "A sheet's fields are counts."
 
-# The rules are proved of `submit`, so there mustn't be another way to change a survey.
+# The rules are proved of a survey's own methods, so there mustn't be another way to change one.
 for change in 'survey.held_back.clear()' 'survey.samples.clear()' 'survey.fields.clear()'; do
   cat >main.stet <<END
 import field/traptally { Survey }
