@@ -244,15 +244,23 @@ These hold for any list of fields and limits, and for every call that returns.
 - Compared sites are ranked by expected species and then by name, and the others are in order of
   name. A site names exactly those that it's clearly richer than, and never itself or one above it.
 - A site's missing sheets are exactly its held-back labels that have no aggregated sheet.
-- `curve`, `expected_species`, `estimate` and `compare` never overflow or panic, and nor does
-  `submit` for a survey's first 2⁶³ − 1 sheets. That doesn't cover running out of memory, as the
-  curve of a huge catch would.
+- A rename is refused exactly in the four cases above, and then changes nothing. Otherwise it gives
+  the number of sheets that had the old name, nothing is left under that name, and every site but
+  those two is as it was. Each held-back sheet keeps its place, and all but its site.
+- After a rename, the new name's sample in a season is the one that either name had. If both had
+  one, it has their totals added, all of their labels, and their sheets in order of number. So no
+  count is lost, and a moved sheet that was aggregated can't be counted again under the new name.
+- `curve`, `expected_species`, `estimate`, `compare` and `rename_site` never overflow or panic, and
+  nor does `submit` for a survey's first 2⁶³ − 1 sheets. That doesn't cover running out of memory,
+  as the curve of a huge catch would.
 
 The proofs start from the list of fields and limits. These are only tested:
 - Reading that list from a sheet type, including one that narrows another.
 - That a faulty sheet type stops your build. test/builds.sh tries that, and the examples above, in
   a separate project.
-- The wording of problems, the order of a sheet's other problems, and the order of samples.
+- The wording of problems, the order of a sheet's other problems, and the order of samples, before
+  and after a rename.
+- Which reason a refused rename gives, and its wording.
 - That Hurlbert's formula agrees with averaging over every subsample.
 - The spread's value, including T. It's compared with the formula in exact fractions.
 - That missing sheets and clearly poorer sites are each listed once and in order, and that the order

@@ -7,10 +7,10 @@ pub fn count_is_whole_or_absent(take survey: Survey, sheet: Transcript, at: Int)
   claim result
 
   (species, count) = sheet.counts.get(at) else return true
-  before = total_in(survey, sheet, species)
+  before = total_in(survey, sheet.site, sheet.season, species)
   var after = take survey
   added = if after.submit(sheet) == :aggregated { count } else { 0 }
-  total_in(after, sheet, species) - before == added
+  total_in(after, sheet.site, sheet.season, species) - before == added
 }
 
 // No two aggregated sheets have the same site, season and label, whatever comes between them.
@@ -71,6 +71,37 @@ pub fn sheet_is_counted_or_missing(take survey: Survey, sheet: Transcript) -> Bo
     )
 }
 
+// A rename neither loses nor invents an insect. Whether it's refused or not, the two names have as
+// many of each species between them as they had before.
+pub fn rename_keeps_every_count(
+  take survey: Survey,
+  old_name: Str,
+  new_name: Str,
+  season: Str,
+  species: Str,
+) -> Bool {
+  claim result
+
+  before = total_in(survey, old_name, season, species) + total_in(survey, new_name, season, species)
+  var after = take survey
+  _ = after.rename_site(old_name, new_name) catch _ {}
+  total_in(after, old_name, season, species) + total_in(after, new_name, season, species) == before
+}
+
+// A sheet that was counted under a mistyped name isn't counted again under the corrected one.
+pub fn no_renamed_sheet_counts_twice(
+  take survey: Survey,
+  sheet: Transcript,
+  new_name: Str,
+) -> Bool {
+  claim result
+
+  var after = take survey
+  if after.submit(sheet) == :held_back { return true }
+  _ = after.rename_site(sheet.site, new_name) catch _ { return true }
+  after.submit(Transcript { ..sheet, site: new_name }) == :held_back
+}
+
 // No sheet can crash a survey, whatever is written on it, for as long as sheets can be numbered.
 pub fn submit_never_panics(edit survey: Survey, sheet: Transcript) {
   require survey.submitted < Int.max_value()
@@ -79,7 +110,7 @@ pub fn submit_never_panics(edit survey: Survey, sheet: Transcript) {
   _ = survey.submit(sheet)
 }
 
-fn total_in(survey: Survey, sheet: Transcript, species: Str) -> Int {
-  sample = survey.sample(sheet.site, sheet.season) else return 0
+fn total_in(survey: Survey, site: Str, season: Str, species: Str) -> Int {
+  sample = survey.sample(site, season) else return 0
   sample.total_of(species) else 0
 }

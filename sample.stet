@@ -43,17 +43,51 @@ internal fn Sample.add(edit self, sheet_number: Int, label: Str, counts: [Int]) 
 
 // Adds all of another sample's sheets, and lists the sheets of both by number.
 internal fn Sample.merge(edit self, take other: Sample) {
-  proved require @species == other.species
-  proved require every label, _ in other.labels { not @labels.has(label) }
-  proved require @totals.sum() + other.totals.sum() <= max_individuals
+  proved require @species == other.species and can_merge(self, other)
+  claim never panics
+  claim is_merged(self, old self, old other)
 
-  for at, count in other.totals { @totals[at] += count }
+  for at, count in other.totals {
+    invariant @totals.sum() == (old @totals).sum() + other.totals[..at].sum()
 
-  var labeled = replace(edit @labels, Map()).into_list()
-  labeled.append((take other.labels).into_list())
-  labeled.sort_by_int(((_, number)) => number)
-  @labels = Map.of_pairs(labeled)
+    @totals[at] += count
+  }
+
+  @labels = merged_labels(replace(edit @labels, Map()), take other.labels)
   @sheets = @labels.values()
+}
+
+// Returns the entries of both, in order of their sheets' numbers.
+fn merged_labels(take a: Map<Text, Int>, take b: Map<Text, Int>) -> Map<Text, Int> {
+  proved require every label: Text { not (a.has(label) and b.has(label)) }
+  claim result.values().is_sorted()
+  claim is_permutation(result.values(), (old a).values() + (old b).values())
+  claim every label: Text {
+    result.get(label) == ((old a).get(label) else (old b).get(label))
+  }
+
+  var pairs = a.into_list()
+  prove pairs.map(pair => pair.1) == (old a).values()
+  more = b.into_list()
+  prove more.map(pair => pair.1) == (old b).values()
+  pairs.append(more)
+  prove pairs.map(pair => pair.1) == (old a).values() + (old b).values()
+  prove pairs.all_distinct(pair => pair.0)
+  prove every pair in pairs { ((old a).get(pair.0) else (old b).get(pair.0)) == pair.1 }
+  prove every label, number in old a { pairs.has((label, number)) }
+  prove every label, number in old b { pairs.has((label, number)) }
+  spec unsorted = pairs
+  pairs.sort_by_int(((_, number)) => number)
+  proof permutation_distinct(pairs, unsorted, pair => pair.0)
+  proof permutation_map(pairs, unsorted, pair => pair.1)
+  prove every pair in pairs { ((old a).get(pair.0) else (old b).get(pair.0)) == pair.1 }
+  prove every label, number in old a { pairs.has((label, number)) }
+  prove every label, number in old b { pairs.has((label, number)) }
+  labels = Map.of(pairs, pair => pair)
+  prove labels.values() == pairs.map(pair => pair.1)
+  prove every (label, number) in pairs { labels.get(label) == number }
+  prove every label, number in labels { pairs.has((label, number)) }
+  labels
 }
 
 // Returns how many of a species were caught, or none if the protocol has no such field.
@@ -150,4 +184,25 @@ pub fn Sample.estimate(self, n: Int) -> Estimate? {
 
   if not (0 <= n <= @individuals()) { return none }
   spread.estimate(@totals, n)
+}
+
+// The claims are written in terms of these definitions.
+
+internal spec fn can_merge(a: Sample, b: Sample) -> Bool {
+  (every label: Text { not (a.labels.has(label) and b.labels.has(label)) })
+    and a.totals.sum() + b.totals.sum() <= 1_000_000_000_000
+}
+
+internal spec fn is_merged(merged: Sample, a: Sample, b: Sample) -> Bool {
+  merged.species == a.species
+    and merged.species == b.species
+    and (every at, total in merged.totals { total == a.totals[at] + b.totals[at] })
+    and merged.sheets.size == a.sheets.size + b.sheets.size
+    and merged.sheets.is_sorted()
+    and (every number: Int {
+      merged.sheets.count_of(number) == a.sheets.count_of(number) + b.sheets.count_of(number)
+    })
+    and every label: Text {
+      merged.labels.get(label) == (a.labels.get(label) else b.labels.get(label))
+    }
 }

@@ -3,7 +3,7 @@ part comparison, renaming
 
 import ./protocol { Field, Sheet, fields_of, has_distinct_names }
 import ./rarefaction { max_individuals }
-import ./sample { Sample }
+import ./sample { Sample, can_merge, is_merged }
 import ./screening {
   Problem, counts_in_order, is_sound, is_true_of, lists_blanks_and_unknowns, lists_broken_limits,
   lists_each_once, lists_repeats, problems_with, written,
@@ -31,6 +31,8 @@ pub type Survey {
   claim @submitted >= 0
   claim has_distinct_names(@fields)
   claim every _, sample in @samples { sample.species == @fields.map(field => field.name) }
+  claim every _, sample in @samples { not sample.sheets.is_empty() }
+  claim @submitted == @held_back.size + @samples.values().sum(sample => sample.sheets.size)
 
   // Every submitted sheet is in exactly one place: held back, or in one sample.
   claim every number: Int {
