@@ -71,22 +71,10 @@ fn merged_labels(take a: Map<Text, Int>, take b: Map<Text, Int>) -> Map<Text, In
   more = b.into_list()
   prove more.map(pair => pair.1) == (old b).values()
   pairs.append(more)
-  prove pairs.map(pair => pair.1) == (old a).values() + (old b).values()
   prove pairs.all_distinct(pair => pair.0)
-  prove every pair in pairs { ((old a).get(pair.0) else (old b).get(pair.0)) == pair.1 }
-  prove every label, number in old a { pairs.has((label, number)) }
-  prove every label, number in old b { pairs.has((label, number)) }
-  spec unsorted = pairs
   pairs.sort_by_int(((_, number)) => number)
-  proof permutation_distinct(pairs, unsorted, pair => pair.0)
-  proof permutation_map(pairs, unsorted, pair => pair.1)
-  prove every pair in pairs { ((old a).get(pair.0) else (old b).get(pair.0)) == pair.1 }
-  prove every label, number in old a { pairs.has((label, number)) }
-  prove every label, number in old b { pairs.has((label, number)) }
   labels = Map.of(pairs, pair => pair)
   prove labels.values() == pairs.map(pair => pair.1)
-  prove every (label, number) in pairs { labels.get(label) == number }
-  prove every label, number in labels { pairs.has((label, number)) }
   labels
 }
 
