@@ -223,11 +223,11 @@ These hold for any list of fields and limits, and for every call that returns.
   with a count that fits.
 - Every submitted sheet is in exactly one place: held back, or in one site and season.
 - No two aggregated sheets have the same site, season and label.
-- A sheet is held back exactly when it has one of the faults above, and is kept as it was submitted.
-  Each count that broke a limit, each repeated species, each blank box with no default and each
-  unknown name is listed once, and a count that's quoted is on the sheet. If it repeats an
-  aggregated sheet, that one's number is listed last. The limit of 10¹² is only listed for a sheet
-  that has no other fault, and nothing else is listed.
+- A sheet is held back exactly when it has one of the faults above, and is kept as it was submitted
+  unless you rename its site. Each count that broke a limit, each repeated species, each blank box
+  with no default and each unknown name is listed once, and a count that's quoted is on the sheet.
+  If it repeats an aggregated sheet, that one's number is listed last. The limit of 10¹² is only
+  listed for a sheet that has no other fault, and nothing else is listed.
 - Any other sheet is added in full to its own site and season, and changes no other. `total_of`
   goes up by exactly the count that's written for that species.
 - A curve has a point for each n from 0 to `individuals()`. It never decreases, is exactly 1 at one
