@@ -218,52 +218,70 @@ with commas, and not with `and`. A type that narrows another sheet, as SmallMala
 write its limits as plain decimal numbers, and can't name a constant.
 
 ## What's proved
-These hold for any list of fields and limits, and for every call that returns.
+The proofs hold for any protocol, and for every call that returns. They leave two large jobs to the
+tests:
+- **Reading the limits from your sheet type.** The proofs start from the list in `survey.fields`.
+- **Working out a spread.** So how wide a range is, and therefore which sites come out clearly
+  richer, is only tested.
+
+### Sheets
 - A sheet with a count over its maximum changes no total, even if that species is written again
   with a count that fits.
 - Every submitted sheet is in exactly one place: held back, or in one site and season.
 - No two aggregated sheets have the same site, season and label.
-- A sheet is held back exactly when it has one of the faults above, and is kept as it was submitted
-  unless you rename its site. Each count that broke a limit, each repeated species, each blank box
-  with no default and each unknown name is listed once, and a count that's quoted is on the sheet.
-  If it repeats an aggregated sheet, that one's number is listed last. The limit of 10¹² is only
-  listed for a sheet that has no other fault, and nothing else is listed.
+- A sheet is held back exactly when it overflows a box or has one of the other faults above. It's
+  kept as it was submitted, unless you rename its site.
+- Each of its problems is listed once, and none is listed that it doesn't have. If it repeats an
+  aggregated sheet, that comes last, with the earlier sheet's number. The limit of 10¹² is only
+  listed if nothing else is wrong.
 - Any other sheet is added in full to its own site and season, and changes no other. `total_of`
   goes up by exactly the count that's written for that species.
-- A curve has a point for each n from 0 to `individuals()`. It never decreases, is exactly 1 at one
-  individual when any were caught, and ends at exactly `observed_species()`, which is the number of
-  species whose total isn't 0. `expected_species` gives the same points.
-- Each point is within 0.000001 of Hurlbert's formula for drawing without replacement, if the
-  protocol has at most 500,000 species.
-- `estimate` answers for each n from 0 to the catch, and for no other. Its expected species is the
-  curve's own point, and its range always contains that. The range follows from the spread as above.
-- A comparison is refused exactly when n is under 1. Otherwise it has your n, or else the season's
-  smallest catch that isn't 0. Every site with a sheet in the season is listed exactly once, and no
-  other is. A site is compared exactly when there's an n and it caught at least that many, and then
-  has its own catch, observed species, and expected species and range at that n.
-- Compared sites are ranked by expected species and then by name, and the others are in order of
-  name. A site names exactly those that it's clearly richer than, and never itself or one above it.
-- A site's missing sheets are exactly its held-back labels that have no aggregated sheet.
-- A rename is refused exactly in the four cases above, and then changes nothing. Otherwise it gives
-  the number of sheets that had the old name, nothing is left under that name, and every site but
-  those two is as it was. Each held-back sheet keeps its place, and all but its site.
-- After a rename, the new name's sample in a season is the one that either name had. If both had
-  one, it has their totals added, all of their labels, and their sheets in order of number. So no
-  count is lost, and a moved sheet that was aggregated can't be counted again under the new name.
-- `curve`, `expected_species`, `estimate`, `compare` and `rename_site` never overflow or panic, and
-  nor does `submit` for a survey's first 2⁶³ − 1 sheets. That doesn't cover running out of memory,
-  as the curve of a huge catch would.
 
-The proofs start from the list of fields and limits. These are only tested:
-- Reading that list from a sheet type, including one that narrows another.
-- That a faulty sheet type stops your build. test/builds.sh tries that, and the examples above, in
-  a separate project.
-- The wording of problems, the order of a sheet's other problems, and the order of samples, before
-  and after a rename.
-- Which reason a refused rename gives, and its wording.
-- That Hurlbert's formula agrees with averaging over every subsample.
-- The spread's value, including T. It's compared with the formula in exact fractions.
-- That missing sheets and clearly poorer sites are each listed once and in order, and that the order
-  of names is by code point.
+### Curves
+- A curve has a point for each n from 0 to the catch. It never decreases, is exactly 1 at one
+  individual when any were caught, and ends at exactly the number of species that were caught.
+- Each point is within 0.000001 of Hurlbert's formula for the expected number of species, if the
+  protocol has at most 500,000 species.
+- `expected_species` and `estimate` answer for each n from 0 to the catch, and for no other. Both
+  give the curve's own point.
+- A range always contains that point. It's the point plus or minus twice the spread, cut off as
+  described above.
+
+### Comparisons
+- A comparison is refused exactly when n is under 1. Otherwise it uses your n, or else the season's
+  smallest catch that isn't 0.
+- Every site with a sheet in the season is listed exactly once, with its own catch. No other site is.
+- A site is compared exactly when there's an n and it caught at least that many. It then has its own
+  observed species, its curve's point at n, and a range that contains that point.
+- Compared sites are ranked by expected species and then by name. The others are in order of name.
+- Going by the ranges that are listed, a site names exactly those that it's clearly richer than. It
+  never names itself, or a site ranked above it.
+- A site's missing sheets are exactly its held-back labels that have no aggregated sheet.
+
+### Renames
+- A rename is refused exactly in the four cases above, and then changes nothing.
+- Otherwise it gives the number of sheets that had the old name. Nothing is left under that name,
+  and every site but those two is as it was.
+- A held-back sheet keeps its place in the list, and only its site changes.
+- The new name ends up with both names' samples. Where two merge, the result has their totals added,
+  all of their labels, and their sheets in order of number.
+- No count is lost, and an aggregated sheet can't be counted again under its new name.
+
+### Crashes
+`curve`, `expected_species`, `estimate`, `compare` and `rename_site` never overflow or panic. Nor
+does `submit`, for a survey's first 2⁶³ − 1 sheets. They can still run out of memory, as the curve
+of a huge catch would.
 
 The proofs also need the fields to have different names, which is checked when a survey is made.
+
+## What's only tested
+- Reading the limits from a sheet type, including one that narrows another.
+- That a faulty sheet type stops your build. test/builds.sh tries that, and the examples above, in
+  a separate project.
+- The spread's value, including T. It's compared with the formula in exact fractions.
+- That a comparison gives a site the same spread and range as `estimate` does.
+- That Hurlbert's formula agrees with averaging over every subsample.
+- The wording of problems and refusals, and which reason a refused rename gives.
+- The order of samples, the order of problems with a sheet's counts, and that names are sorted by
+  code point.
+- That `missing_sheets` and `clearly_richer_than` are in order, with no repeats.
