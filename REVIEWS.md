@@ -41,3 +41,50 @@ None of these breaks a rule, but each could hurt a user. All are in spring unles
    written, a sheet took 0.05 ms at 200 species, 1.1 ms at 1,000 and 8 ms at 2,500. So 100,000 sheets
    of 200 species took 5 s, and a million would take nearly a minute. Does "a million sheets in
    seconds" apply to protocols that large?
+
+## 2027-01-07, at c722c00
+**No bug found.** This review looked where the one above didn't, again from a separate project.
+
+### What I tried
+- Using the package as part of a larger program: renaming with a name read from the survey itself,
+  resubmitting held-back sheets, keeping a copy to undo a rename, reading sheets from JSON, and
+  comparing from four tasks. All gave the right answer. Ten ways to change a survey or a sample,
+  or to call the arithmetic, without going through the public methods were refused at build time.
+- About 125 sheet types, mostly for how they're written: comments, messages and CR LF inside a
+  condition, 120 limits joined by `and`, fields named `it` and `size`, lines for other traits, and
+  types of the same name from two modules. Each gave the limits that it declares, or didn't build.
+- 349 catches, each at two or three sites with its species shuffled, and once split over two sheets
+  and merged by a rename. The sites always tied exactly, and their expected species and spread were
+  within 0.000001 of exact fractions.
+- 16,800 pairs of catches drawn from one community, to see how often luck is called a difference.
+  For the ticket's 262 against 50, it was at most 1 pair in 400. See 1 below for equal catches.
+- Those comparisons as a native program, as JavaScript and as WebAssembly. The output was identical.
+- README.md's figures for a curve. A million individuals of 200 species took 1.8 s at most, and 20
+  million took 8 bytes each. `stet release` passes too.
+
+### For the owner to decide
+None of these breaks a rule, but each could hurt a user. All are in spring.
+
+1. **A range can have no width, so luck is called "clearly richer".** Submit fen with 26, 10, 7, 4,
+   2, 1 and wood with 25, 16, 8, 1. The comparison gives fen 6 to 6 and wood 4 to 4, and calls fen
+   clearly richer. I drew both catches independently from one community, in which each species is
+   half as common as the last. With equal catches of 10 to 1,000 from it, one site was called
+   clearly richer in 5% to 9% of pairs. The ticket's formula gives a spread of 0 at a site's full
+   catch whenever fewer than two species were caught once, and the site that sets n is always at its
+   full catch. Should README.md warn of that, or should a spread have a floor?
+2. **A slip that fits its box can't be corrected.** Submit fen "w1" with 61, 3, where the paper says
+   16, 3, and then "w1" with 16, 3. The correction is held back as a repeat, the catch stays 64, and
+   no sheet is missing. Submit it as "w1 corrected" instead, and both count, for a catch of 83. If
+   every box has a default, a sheet submitted with no counts uses up its label in the same way.
+   Should a sheet be replaceable? Withdrawing one, as asked above, would mend this too.
+3. **A numeric heading that isn't skipped becomes a species.** Declare
+   `data Pitfall { week: Week, carabus: u8 }`, where a Week is from 1 to 53, and submit week 18,
+   carabus 5. The comparison gives 2 species in 23 individuals, with no warning. README.md says that
+   such a field needs a `skip`, but its example is a Text, which stops the build if the `skip` is
+   forgotten. Should it say that a number doesn't?
+4. **A comparison's time grows with the square of the sites.** README.md says that it's in
+   proportion to them. With each site catching 10, 9, 8 and so on down to 1, so that none is clearly
+   richer, 10,000 sites took 0.2 s, 40,000 took 6 s and 100,000 took 35 s. With 10,000 sites of 1 to
+   10 species, the lists of poorer sites had 13 million names, and the program used 600 MB. The
+   ticket only asks for 1,000 sites. Could a season have tens of thousands, as a survey of gardens
+   might?
