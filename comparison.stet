@@ -6,7 +6,8 @@ part of survey
 pub data Comparison { n: Int?, compared: List<ComparedSite>, left_out: List<LeftOutSite> }
 
 // `clearly_richer_than` has other sites' names, in ranked order. `missing_sheets` has the labels
-// that were held back and have no aggregated sheet, in the order first submitted.
+// that were held back and have no aggregated sheet, in the order first submitted. `doubtful_sheets`
+// has those that were held back after one was aggregated, in the order of those later sheets.
 pub data ComparedSite {
   name: Text,
   individuals: Int,
@@ -14,10 +15,16 @@ pub data ComparedSite {
   estimate: Estimate,
   clearly_richer_than: List<Text>,
   missing_sheets: List<Text>,
+  doubtful_sheets: List<Text>,
 }
 
 // A site that caught too few to be compared.
-pub data LeftOutSite { name: Text, individuals: Int, missing_sheets: List<Text> }
+pub data LeftOutSite {
+  name: Text,
+  individuals: Int,
+  missing_sheets: List<Text>,
+  doubtful_sheets: List<Text>,
+}
 
 pub data InvalidEffort { n: Int }
 
@@ -91,11 +98,12 @@ pub fn Survey.compare(self, season: Str, n: Int? = none) -> Comparison fails Inv
         estimate,
         clearly_richer_than: [],
         missing_sheets,
+        doubtful_sheets: [],
       })
 
       prove is_compared(compared[compared.size - 1], self, season, effort)
     } else {
-      left_out.push(LeftOutSite { name, individuals, missing_sheets })
+      left_out.push(LeftOutSite { name, individuals, missing_sheets, doubtful_sheets: [] })
       prove is_left_out(left_out[left_out.size - 1], self, season, effort)
     }
   }

@@ -65,9 +65,15 @@ fn model(visits: [Visit], season: Season, given: Int?) -> Comparison {
         estimate: survey_of(here).sample(name, season.name)?.estimate(size) else panic("enough"),
         clearly_richer_than: [],
         missing_sheets: missing(here),
+        doubtful_sheets: [],
       })
     } else {
-      left_out.push(LeftOutSite { name, individuals, missing_sheets: missing(here) })
+      left_out.push(LeftOutSite {
+        name,
+        individuals,
+        missing_sheets: missing(here),
+        doubtful_sheets: [],
+      })
     }
   }
 
