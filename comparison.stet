@@ -57,6 +57,15 @@ pub fn Survey.compare(self, season: Str, n: Int? = none) -> Comparison fails Inv
       and every site in result.left_out { is_left_out(site, self, season, result.n) }
   }
 
+  // No held-back sheet drops out in silence, unless a later one was aggregated in its place.
+  claim if succeeds {
+    every held in @held_back {
+      if held.sheet.season == season and not is_corrected(self, held) {
+        warns_once(result, held.sheet)
+      }
+    }
+  }
+
   claim if succeeds { is_ranked(result.compared) and names_poorer(result.compared) }
   claim if succeeds {
     every at in 1..result.left_out.size { result.left_out[at - 1].name <= result.left_out[at].name }
@@ -253,6 +262,40 @@ spec fn lists_missing(labels: [Text], survey: Survey, site: Str, season: Str) ->
   every label: Text { labels.has(label) == is_missing(survey, site, season, label) }
 }
 
+spec fn is_doubtful(survey: Survey, site: Str, season: Str, label: Str) -> Bool {
+  number_of(survey.samples.get((site, season)), label) is some(aggregated)
+    and any held in survey.held_back {
+      held.sheet.site == site
+        and held.sheet.season == season
+        and held.sheet.label == label
+        and held.number > aggregated
+    }
+}
+
+spec fn lists_doubtful(labels: [Text], survey: Survey, site: Str, season: Str) -> Bool {
+  every label: Text {
+    labels.has(label) == is_doubtful(survey, site, season, label)
+  }
+}
+
+spec fn is_corrected(survey: Survey, held: HeldBack) -> Bool {
+  survey.samples.get((held.sheet.site, held.sheet.season)) is some(sample)
+    and sample.labels.get(held.sheet.label) is some(aggregated)
+    and aggregated > held.number
+}
+
+// The sheet's site lists its label as missing or as doubtful, and not as both.
+spec fn warns_once(comparison: Comparison, sheet: Transcript) -> Bool {
+  (any site in comparison.compared {
+    site.name == sheet.site
+      and site.missing_sheets.has(sheet.label) != site.doubtful_sheets.has(sheet.label)
+  })
+    or any site in comparison.left_out {
+      site.name == sheet.site
+        and site.missing_sheets.has(sheet.label) != site.doubtful_sheets.has(sheet.label)
+    }
+}
+
 spec fn is_compared(site: ComparedSite, survey: Survey, season: Str, n: Int?) -> Bool {
   survey.samples.get((site.name, season)) is some(sample)
     and n is some(size)
@@ -261,12 +304,14 @@ spec fn is_compared(site: ComparedSite, survey: Survey, season: Str, n: Int?) ->
     and site.observed_species == sample.totals.count(total => total > 0)
     and is_estimate(site.estimate, sample.totals, size)
     and lists_missing(site.missing_sheets, survey, site.name, season)
+    and lists_doubtful(site.doubtful_sheets, survey, site.name, season)
 }
 
 spec fn is_left_out(site: LeftOutSite, survey: Survey, season: Str, n: Int?) -> Bool {
   site.individuals == catch_at(survey, site.name, season)
     and (if n is some(size) { site.individuals < size })
     and lists_missing(site.missing_sheets, survey, site.name, season)
+    and lists_doubtful(site.doubtful_sheets, survey, site.name, season)
 }
 
 spec fn is_ranked(sites: [ComparedSite]) -> Bool {

@@ -25,7 +25,7 @@ fn survey_of(visits: [Visit]) -> Survey {
   survey
 }
 
-// These two take the visits to one site in one season.
+// These three take the visits to one site in one season.
 fn totals(visits: [Visit]) -> List<Int> {
   kept = Label.all.filter_map(
     label => visits.filter(visit => visit.label == label and not visit.has_slip).first()?.counts
@@ -38,6 +38,18 @@ fn missing(visits: [Visit]) -> List<Text> {
   var labels = List<Text>()
   for visit in visits {
     if visits.all(other => other.label != visit.label or other.has_slip) {
+      _ = labels.push_unique(visit.label.name)
+    }
+  }
+
+  labels
+}
+
+// A visit is held back, with a slip or without, once an earlier one with its label had none.
+fn doubtful(visits: [Visit]) -> List<Text> {
+  var labels = List<Text>()
+  for at, visit in visits {
+    if visits[..at].any(earlier => earlier.label == visit.label and not earlier.has_slip) {
       _ = labels.push_unique(visit.label.name)
     }
   }
@@ -65,14 +77,14 @@ fn model(visits: [Visit], season: Season, given: Int?) -> Comparison {
         estimate: survey_of(here).sample(name, season.name)?.estimate(size) else panic("enough"),
         clearly_richer_than: [],
         missing_sheets: missing(here),
-        doubtful_sheets: [],
+        doubtful_sheets: doubtful(here),
       })
     } else {
       left_out.push(LeftOutSite {
         name,
         individuals,
         missing_sheets: missing(here),
-        doubtful_sheets: [],
+        doubtful_sheets: doubtful(here),
       })
     }
   }
