@@ -27,6 +27,8 @@
 11. A site is never clearly richer than itself, or than one ranked above it.
 12. After a rename, nothing is listed under the old name, and every site but those two is as it was.
 13. A refused rename changes nothing.
+14. Each held-back sheet's label is listed in its season's comparison, as missing or as doubtful and
+    never both, unless a later sheet was aggregated under that site, season and label.
 
 ## Other rules
 - A season is a name that the caller gives. Sites, seasons and species are compared exactly, so

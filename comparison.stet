@@ -84,8 +84,8 @@ pub fn Survey.compare(self, season: Str, n: Int? = none) -> Comparison fails Inv
   effort = n else smallest_catch(self, season)
 
   var compared = List<ComparedSite>(), left_out = List<LeftOutSite>()
-  sites = missing_by_site(self, season)
-  for name, labels in sites {
+  sites = warnings_by_site(self, season)
+  for name, warnings in sites {
     invariant every other: Text {
       compared.count(site => site.name == other) + left_out.count(site => site.name == other)
         == if sites.has(other) and not _rest.has(other) { 1 } else { 0 }
@@ -94,9 +94,12 @@ pub fn Survey.compare(self, season: Str, n: Int? = none) -> Comparison fails Inv
     invariant every site in compared { is_compared(site, self, season, effort) }
     invariant every site in left_out { is_left_out(site, self, season, effort) }
 
-    missing_sheets = labels.keys()
-    prove every label: Text { missing_sheets.has(label) == labels.has(label) }
+    missing_sheets = warnings.missing.keys()
+    doubtful_sheets = warnings.doubtful.keys()
+    prove every label: Text { missing_sheets.has(label) == warnings.missing.has(label) }
+    prove every label: Text { doubtful_sheets.has(label) == warnings.doubtful.has(label) }
     prove lists_missing(missing_sheets, self, name, season)
+    prove lists_doubtful(doubtful_sheets, self, name, season)
     found = @sample(name, season)
     individuals = found?.individuals() else 0
     if found is some(sample) and effort is some(size) and sample.estimate(size) is some(estimate) {
@@ -107,12 +110,12 @@ pub fn Survey.compare(self, season: Str, n: Int? = none) -> Comparison fails Inv
         estimate,
         clearly_richer_than: [],
         missing_sheets,
-        doubtful_sheets: [],
+        doubtful_sheets,
       })
 
       prove is_compared(compared[compared.size - 1], self, season, effort)
     } else {
-      left_out.push(LeftOutSite { name, individuals, missing_sheets, doubtful_sheets: [] })
+      left_out.push(LeftOutSite { name, individuals, missing_sheets, doubtful_sheets })
       prove is_left_out(left_out[left_out.size - 1], self, season, effort)
     }
   }
@@ -120,7 +123,9 @@ pub fn Survey.compare(self, season: Str, n: Int? = none) -> Comparison fails Inv
   left_out.sort_by(site => site.name[..])
   compared = ranked(compared)
   proof only_names_lower_ranks(compared)
-  Comparison { n: effort, compared, left_out }
+  comparison = Comparison { n: effort, compared, left_out }
+  proof warns_of_each(comparison, self, season)
+  comparison
 }
 
 // Puts the sites in order, and fills in which others each one is clearly richer than.
@@ -172,24 +177,32 @@ fn smallest_catch(survey: Survey, season: Str) -> Int? {
   smallest
 }
 
-// Returns the labels of the missing sheets at each of a season's sites. That includes a site with
-// none missing, and one that has no sample because its sheets were all held back.
-fn missing_by_site(survey: Survey, season: Str) -> Map<Text, Set<Text>> {
+// The labels at one site whose held-back sheets a comparison warns of.
+data Warnings { missing: Set<Text> = Set(), doubtful: Set<Text> = Set() }
+
+// Returns the warnings for each of a season's sites. That includes a site with none, and one that
+// has no sample because its sheets were all held back.
+fn warnings_by_site(survey: Survey, season: Str) -> Map<Text, Warnings> {
   claim never panics
   claim every name: Text { result.has(name) == has_sheet(survey, name, season) }
-  claim every name, labels in result {
-    every label: Text { labels.has(label) == is_missing(survey, name, season, label) }
+  claim every name, warnings in result {
+    every label: Text {
+      warnings.missing.has(label) == is_missing(survey, name, season, label)
+        and warnings.doubtful.has(label) == is_doubtful(survey, name, season, label)
+    }
   }
 
-  var sites = Map<Text, Set<Text>>()
+  var sites = Map<Text, Warnings>()
   for place, _ in survey.samples {
     invariant every name: Text {
       sites.has(name) == (survey.samples.has((name, season)) and not _rest.has((name, season)))
     }
 
-    invariant every _, labels in sites { labels.is_empty() }
+    invariant every _, warnings in sites {
+      warnings.missing.is_empty() and warnings.doubtful.is_empty()
+    }
 
-    if place.1 == season { sites[place.0] = Set() }
+    if place.1 == season { sites[place.0] = Warnings {} }
   }
 
   for at, held in survey.held_back {
@@ -198,18 +211,31 @@ fn missing_by_site(survey: Survey, season: Str) -> Map<Text, Set<Text>> {
         == (survey.samples.has((name, season)) or has_site(survey.held_back[..at], name, season))
     }
 
-    invariant every name, labels in sites {
+    invariant every name, warnings in sites {
       every label: Text {
-        labels.has(label)
+        warnings.missing.has(label)
           == (not is_aggregated(survey, name, season, label)
             and has_label(survey.held_back[..at], name, season, label))
       }
     }
 
+    invariant every name, warnings in sites {
+      every label: Text {
+        warnings.doubtful.has(label)
+          == (number_of(survey.samples.get((name, season)), label) is some(aggregated)
+            and has_label_after(aggregated, survey.held_back[..at], name, season, label))
+      }
+    }
+
     sheet = held.sheet
-    if sheet.season == season
-        and survey.sample(sheet.site, season)?.labels.get(sheet.label) is none {
-      sites.get_or_insert(sheet.site, Set()).add(sheet.label)
+    if sheet.season != season { continue }
+    edit warnings = sites.get_or_insert(sheet.site, Warnings {})
+
+    // This goes by the numbers and not by the sheet's problems, which a rename doesn't update.
+    match survey.sample(sheet.site, season)?.labels.get(sheet.label) {
+      none => warnings.missing.add(sheet.label)
+      some(aggregated) if aggregated < held.number => warnings.doubtful.add(sheet.label)
+      some(_) => {}  // The later sheet is taken as its corrected copy.
     }
   }
 
@@ -225,6 +251,21 @@ spec fn has_site(held_back: [HeldBack], site: Str, season: Str) -> Bool {
 spec fn has_label(held_back: [HeldBack], site: Str, season: Str, label: Str) -> Bool {
   any held in held_back {
     held.sheet.site == site and held.sheet.season == season and held.sheet.label == label
+  }
+}
+
+spec fn has_label_after(
+  number: Int,
+  held_back: [HeldBack],
+  site: Str,
+  season: Str,
+  label: Str,
+) -> Bool {
+  any held in held_back {
+    held.sheet.site == site
+      and held.sheet.season == season
+      and held.sheet.label == label
+      and held.number > number
   }
 }
 
@@ -264,12 +305,7 @@ spec fn lists_missing(labels: [Text], survey: Survey, site: Str, season: Str) ->
 
 spec fn is_doubtful(survey: Survey, site: Str, season: Str, label: Str) -> Bool {
   number_of(survey.samples.get((site, season)), label) is some(aggregated)
-    and any held in survey.held_back {
-      held.sheet.site == site
-        and held.sheet.season == season
-        and held.sheet.label == label
-        and held.number > aggregated
-    }
+    and has_label_after(aggregated, survey.held_back, site, season, label)
 }
 
 spec fn lists_doubtful(labels: [Text], survey: Survey, site: Str, season: Str) -> Bool {
@@ -349,5 +385,47 @@ proof fn only_names_lower_ranks(sites: [ComparedSite]) {
     every j, other in sites { i == j or site.name != other.name }
   } by {
     prove sites.count(each => each.name == site.name) <= 1
+  }
+}
+
+proof fn warns_of_each(comparison: Comparison, survey: Survey, season: Str) {
+  require every name: Text {
+    comparison.compared.count(site => site.name == name)
+        + comparison.left_out.count(site => site.name == name)
+      == if has_sheet(survey, name, season) { 1 } else { 0 }
+  }
+
+  require every site in comparison.compared { is_compared(site, survey, season, comparison.n) }
+  require every site in comparison.left_out { is_left_out(site, survey, season, comparison.n) }
+  claim every held in survey.held_back {
+    if held.sheet.season == season and not is_corrected(survey, held) {
+      warns_once(comparison, held.sheet)
+    }
+  }
+
+  prove every held in survey.held_back {
+    if held.sheet.season == season and not is_corrected(survey, held) {
+      warns_once(comparison, held.sheet)
+    }
+  } by {
+    is_not_also_aggregated(survey, held)
+    prove has_sheet(survey, held.sheet.site, held.sheet.season)
+    prove is_corrected(survey, held)
+      or is_missing(survey, held.sheet.site, held.sheet.season, held.sheet.label)
+        != is_doubtful(survey, held.sheet.site, held.sheet.season, held.sheet.label)
+  }
+}
+
+proof fn is_not_also_aggregated(survey: Survey, held: HeldBack) {
+  require any other in survey.held_back { other.number == held.number }
+  claim number_of(survey.samples.get((held.sheet.site, held.sheet.season)), held.sheet.label)
+    != held.number
+
+  prove survey.held_back.count(other => other.number == held.number) >= 1
+  prove survey.samples.values().sum(sample => sample.sheets.count_of(held.number)) == 0
+
+  if survey.samples.get((held.sheet.site, held.sheet.season)) is some(sample) {
+    prove sample.sheets.count_of(held.number) == 0
+    prove not sample.labels.values().has(held.number)
   }
 }
