@@ -64,6 +64,9 @@ of one that's already aggregated is held back, whatever its counts, and the earl
 held-back sheet doesn't use up its label, so you can submit a corrected copy. Labels are compared
 exactly, and an empty one is a label like any other.
 
+An aggregated sheet can't be replaced or withdrawn. **To mend one, make the survey again** from the
+corrected sheets.
+
 A curve takes time in proportion to individuals times species, and 8 bytes for each individual. For
 a million individuals of 200 species, that's a second or two. `expected_species(n)` needs little
 memory, but takes nearly as long as the curve up to n. So for many points, call `curve` once.
@@ -83,6 +86,7 @@ fn main() {
   _ = survey.submit(sheet("week 18", "fen", [("carabus", 61), ("nebria", 30), ("cychrus", 9)]))
   _ = survey.submit(sheet("week 19", "fen", [("carabus", 488)]))
   _ = survey.submit(sheet("week 18", "wood", [("carabus", 25)]))
+  _ = survey.submit(sheet("week 18", "wood", [("carabus", 52)]))
   _ = survey.submit(sheet("week 18", "bog", []))
 
   spring = survey.compare("spring")
@@ -92,11 +96,13 @@ fn main() {
     Console.print("{site.name}: {estimate.expected} species, {estimate.low} to {estimate.high}")
     for other in site.clearly_richer_than { Console.print("  clearly richer than {other}") }
     for label in site.missing_sheets { Console.print("  missing {label}") }
+    for label in site.doubtful_sheets { Console.print("  doubtful {label}") }
   }
 
   for site in spring.left_out {
     Console.print("{site.name}: left out, with a catch of {site.individuals}")
     for label in site.missing_sheets { Console.print("  missing {label}") }
+    for label in site.doubtful_sheets { Console.print("  doubtful {label}") }
   }
 }
 ```
@@ -106,6 +112,7 @@ fen: 2.933948 species, 2.826150 to 3.000000
   clearly richer than wood
   missing week 19
 wood: 1.000000 species, 1.000000 to 1.000000
+  doubtful week 18
 bog: left out, with a catch of 0
 ```
 demo/main.stet is another example.
@@ -120,6 +127,15 @@ Every site with a sheet in the season is listed, even if all of its sheets were 
 - A site's `missing_sheets` are the labels that were held back there that season and have no
   aggregated sheet, in the order first submitted. Their counts aren't in its figures, but they don't
   stop it from being compared.
+- Its `doubtful_sheets` are the labels that have an aggregated sheet there that season, and a
+  held-back one that was submitted later, whatever its counts or problems. Only the aggregated sheet
+  is in its figures, so check that one against the paper. The later one may be a correction, or a
+  second trap's sheet. Each label is listed once, in the order of the first such later sheet. They
+  don't stop a site from being compared either.
+
+**A sheet that was held back before its label was aggregated is taken as corrected,** and is in
+neither list, even if it was really another trap's. It's still in `held_back`. After a rename, both
+lists follow from the renamed sheets.
 
 A site is clearly richer than another if its low end is more than one whole species above the
 other's high end. **"Clearly richer" is a rule of thumb that assumes individuals are caught
@@ -257,6 +273,9 @@ tests:
 - Going by the ranges that are listed, a site names exactly those that it's clearly richer than. It
   never names itself, or a site ranked above it.
 - A site's missing sheets are exactly its held-back labels that have no aggregated sheet.
+- Its doubtful sheets are exactly the labels that have an aggregated sheet and a later held-back one.
+- Each held-back sheet's label is listed at its site, as missing or as doubtful and never both,
+  unless a later sheet was aggregated under that site, season and label.
 
 ### Renames
 - A rename is refused exactly in the four cases above, and then changes nothing.
@@ -284,4 +303,4 @@ The proofs also need the fields to have different names, which is checked when a
 - The wording of problems and refusals, and which reason a refused rename gives.
 - The order of samples, the order of problems with a sheet's counts, and that names are sorted by
   code point.
-- That `missing_sheets` and `clearly_richer_than` are in order, with no repeats.
+- That `missing_sheets`, `doubtful_sheets` and `clearly_richer_than` are in order, with no repeats.

@@ -18,6 +18,7 @@ fn report() -> List<Text> {
     sheet("fen, week 20", "fen", [("carabus", 52), ("nebria", 14), ("loricera", 2)]),
     sheet("wood, week 18", "wood", [("carabus", 6), ("nebria", 5), ("loricera", 4)]),
     sheet("heath, week 18", "heath", [("carabus", 40), ("nebria", 0)]),
+    sheet("heath, week 18", "heath", [("carabus", 4), ("nebria", 0)]),
     sheet("bog, week 18", "bog", [("carabus", 3)]),
   ]
 
@@ -39,11 +40,13 @@ fn report() -> List<Text> {
 
     for other in site.clearly_richer_than { lines.push("  clearly richer than {other}") }
     for label in site.missing_sheets { lines.push("  missing {label}") }
+    for label in site.doubtful_sheets { lines.push("  doubtful {label}") }
   }
 
   for site in spring.left_out {
     lines.push("{site.name}: left out, with {site.individuals} beetles")
     for label in site.missing_sheets { lines.push("  missing {label}") }
+    for label in site.doubtful_sheets { lines.push("  doubtful {label}") }
   }
 
   lines
