@@ -14,6 +14,18 @@ test "a range is twice the spread each way, and stays between 1 and n" {
   expect figures(counts, 1) == [1, 0.425188, 1, 1]
 }
 
+test "a range reaches half a species each way if twice the spread is less" {
+  expect figures(of_ten_species([61, 30, 9]), 25) == [2.933948, 0.053899, 2.433948, 3.433948]
+}
+
+test "half a species is cut off at 1, at n and at the number of species in the protocol" {
+  expect figures(of_ten_species([5, 5]), 0) == [0, 0, 0, 0]
+  expect figures(of_ten_species([5, 5]), 1) == [1, 0, 1, 1]
+  expect figures(of_ten_species([5, 5]), 2) == [1.555556, 0, 1.055556, 2]
+  expect figures(of_ten_species([25]), 25) == [1, 0, 1, 1.5]
+  expect figures(List.filled(10, 3), 30) == [10, 0, 9.5, 10]
+}
+
 test "every figure is 0 for no individuals" {
   expect figures(of_ten_species([5, 3, 1, 1, 1]), 0) == [0, 0, 0, 0]
   expect figures(of_ten_species([]), 0) == [0, 0, 0, 0]

@@ -148,6 +148,18 @@ test "a gap of exactly one species isn't clear" {
     == [("moor", ["wood"]), ("Heath", []), ("fen", []), ("wood", [])]
 }
 
+test "a site with no spread isn't clearly richer for two more species" {
+  spring = survey_of([
+    sheet("fen", "spring", [26, 10, 7, 4, 2, 1]),
+    sheet("wood", "spring", [25, 16, 8, 1]),
+    sheet("heath", "spring", [30, 19, 1]),
+  ]).compare("spring", 50)
+
+  expect poorer(spring) == [("fen", ["heath"]), ("wood", []), ("heath", [])]
+  expect spring.compared.map(site => figures(site.estimate))
+    == [[6, 0, 5.5, 6.5], [4, 0, 3.5, 4.5], [3, 0, 2.5, 3.5]]
+}
+
 test "poorer sites are named in ranked order" {
   survey = survey_of([
     sheet("bog", "spring", [12]),
