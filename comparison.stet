@@ -80,6 +80,17 @@ pub fn Survey.compare(self, season: Str, n: Int? = none) -> Comparison fails Inv
     }
   }
 
+  // A lead of two species or less is never called clear, however small the spreads are.
+  claim if succeeds {
+    every site in result.compared {
+      every other in result.compared {
+        if site.clearly_richer_than.has(other.name) {
+          site.estimate.expected.units > other.estimate.expected.units + 2_000_000
+        }
+      }
+    }
+  }
+
   if n is some(given) and given < 1 { fail InvalidEffort { n: given } }
   effort = n else smallest_catch(self, season)
 

@@ -170,6 +170,13 @@ pub fn Sample.estimate(self, n: Int) -> Estimate? {
     figures.low <= figures.expected <= figures.high and figures.expected == @curve()[n]
   }
 
+  // Until it's cut off, a range reaches at least half a species to each side.
+  claim if n > 0 and result is some(figures) {
+    figures.low.units <= max(figures.expected.units - 500_000, 1_000_000)
+      and figures.high.units
+        >= min(figures.expected.units + 500_000, min(n, @species.size) * 1_000_000)
+  }
+
   if not (0 <= n <= @individuals()) { return none }
   spread.estimate(@totals, n)
 }

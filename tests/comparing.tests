@@ -1,4 +1,5 @@
 // Compares a season's sites, as another program would.
+import random
 import traptally { Comparison, Estimate, InvalidEffort, Richness, Survey, Transcript }
 
 type Count = Int where 0 <= it <= 999
@@ -158,6 +159,30 @@ test "a site with no spread isn't clearly richer for two more species" {
   expect poorer(spring) == [("fen", ["heath"]), ("wood", []), ("heath", [])]
   expect spring.compared.map(site => figures(site.estimate))
     == [[6, 0, 5.5, 6.5], [4, 0, 3.5, 4.5], [3, 0, 2.5, 3.5]]
+}
+
+// Draws from a community of ten species, in which each is half as common as the last.
+fn lucky_catch(edit rng: random.Rng, individuals: Int) -> List<Int> {
+  weights = List.filled_by(10, at => F64(512 >> at))
+  var counts = List.filled(10, 0)
+  for _ in 0..individuals {
+    counts[rng.weighted(weights) else panic("they're positive")] += 1
+  }
+
+  counts
+}
+
+test "under 4% of pairs of catches from one community are called clearly different" {
+  individuals = each(20, 50, 200)
+  var rng = random.new(1), different = 0
+  for _ in 0..1000 {
+    fen = sheet("fen", "spring", lucky_catch(edit rng, individuals))
+    wood = sheet("wood", "spring", lucky_catch(edit rng, individuals))
+    spring = survey_of([fen, wood]).compare("spring")
+    different += spring.compared.sum(site => site.clearly_richer_than.size)
+  }
+
+  expect different < 40
 }
 
 test "poorer sites are named in ranked order" {
