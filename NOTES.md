@@ -29,6 +29,7 @@
 13. A refused rename changes nothing.
 14. Each held-back sheet's label is listed in its season's comparison, as missing or as doubtful and
     never both, unless a later sheet was aggregated under that site, season and label.
+15. Until it's cut off, a range at n above 0 reaches at least half a species to each side.
 
 ## Other rules
 - A season is a name that the caller gives. Sites, seasons and species are compared exactly, so

@@ -75,7 +75,7 @@ memory, but takes nearly as long as the curve up to n. So for many points, call 
 ```stet
 import field/traptally { Survey, Transcript }
 
-data Pitfall { carabus: u8 = 0, nebria: u8 = 0, cychrus: u8 = 0 }
+data Pitfall { carabus: u8 = 0, nebria: u8 = 0, loricera: u8 = 0, cychrus: u8 = 0 }
 
 fn sheet(label: Str, site: Str, counts: [(Text, Int)]) -> Transcript {
   Transcript { label, site, season: "spring", counts }
@@ -83,7 +83,8 @@ fn sheet(label: Str, site: Str, counts: [(Text, Int)]) -> Transcript {
 
 fn main() {
   var survey = Survey.of<Pitfall>()
-  _ = survey.submit(sheet("week 18", "fen", [("carabus", 61), ("nebria", 30), ("cychrus", 9)]))
+  _ = survey.submit(sheet("week 17", "fen", [("carabus", 20), ("loricera", 20)]))
+  _ = survey.submit(sheet("week 18", "fen", [("carabus", 21), ("nebria", 30), ("cychrus", 9)]))
   _ = survey.submit(sheet("week 19", "fen", [("carabus", 488)]))
   _ = survey.submit(sheet("week 18", "wood", [("carabus", 25)]))
   _ = survey.submit(sheet("week 18", "wood", [("carabus", 52)]))
@@ -108,10 +109,10 @@ fn main() {
 ```
 ```
 At 25 individuals:
-fen: 2.933948 species, 2.826150 to 3.000000
+fen: 3.932449 species, 3.432449 to 4.000000
   clearly richer than wood
   missing week 19
-wood: 1.000000 species, 1.000000 to 1.000000
+wood: 1.000000 species, 1.000000 to 1.500000
   doubtful week 18
 bog: left out, with a catch of 0
 ```
@@ -140,15 +141,20 @@ lists follow from the renamed sheets.
 A site is clearly richer than another if its low end is more than one whole species above the
 other's high end. **"Clearly richer" is a rule of thumb that assumes individuals are caught
 independently.** It isn't a test of significance. If insects arrive in groups, as ants do, the
-ranges are too narrow.
+ranges are too narrow. **Luck can still be called clearly richer.** For two catches of 200 from one
+community, in which each species is half as common as the last, that happens to 2% or 3% of pairs.
 
 The spread is the standard deviation of Colwell and others (2012), to within 0.0001. Its square is
 the sum of p² over the species, minus E²/T, where p is a species' chance of being in the subsample
 and E is the sum of those chances, before it's rounded. T estimates the site's species as those
 observed plus f₁(f₁−1)/(2(f₂+1)), where f₁ were caught once and f₂ twice, and is at most the number
-in the protocol. The range is the expected species plus or minus twice the spread. It's cut off
-below at 1, and above at n and at the number of species in the protocol. At n = 0, every figure
-is 0.
+in the protocol.
+
+A range reaches twice the spread to each side of the expected species, or half a species if that's
+more. **The half species is our own rule,** and doesn't come from Colwell and others. It's there
+because the spread is 0 at a site's full catch whenever fewer than two species were caught once. The
+range is then cut off below at 1, and above at n and at the number of species in the protocol. At
+n = 0, every figure is 0.
 
 A comparison takes time in proportion to sites times species times n. For 1,000 sites of 200 species
 at n = 1,000, that's two or three seconds. Its `clearly_richer_than` lists can have a name for each
@@ -237,8 +243,8 @@ write its limits as plain decimal numbers, and can't name a constant.
 The proofs hold for any protocol, and for every call that returns. They leave two large jobs to the
 tests:
 - **Reading the limits from your sheet type.** The proofs start from the list in `survey.fields`.
-- **Working out a spread.** So how wide a range is, and therefore which sites come out clearly
-  richer, is only tested.
+- **Working out a spread.** So how far a range reaches past half a species, and therefore which
+  sites come out clearly richer, is only tested.
 
 ### Sheets
 - A sheet with a count over its maximum changes no total, even if that species is written again
@@ -260,8 +266,8 @@ tests:
   protocol has at most 500,000 species.
 - `expected_species` and `estimate` answer for each n from 0 to the catch, and for no other. Both
   give the curve's own point.
-- A range always contains that point. It's the point plus or minus twice the spread, cut off as
-  described above.
+- A range always contains that point. At an n above 0, it reaches twice the spread to each side, or
+  half a species if that's more, and is cut off as described above.
 
 ### Comparisons
 - A comparison is refused exactly when n is under 1. Otherwise it uses your n, or else the season's
@@ -271,7 +277,7 @@ tests:
   observed species, its curve's point at n, and a range that contains that point.
 - Compared sites are ranked by expected species and then by name. The others are in order of name.
 - Going by the ranges that are listed, a site names exactly those that it's clearly richer than. It
-  never names itself, or a site ranked above it.
+  never names itself, a site ranked above it, or one that expects at most two species fewer.
 - A site's missing sheets are exactly its held-back labels that have no aggregated sheet.
 - Its doubtful sheets are exactly the labels that have an aggregated sheet and a later held-back one.
 - Each held-back sheet's label is listed at its site, as missing or as doubtful and never both,
@@ -299,6 +305,7 @@ The proofs also need the fields to have different names, which is checked when a
   a separate project.
 - The spread's value, including T. It's compared with the formula in exact fractions.
 - That a comparison gives a site the same spread and range as `estimate` does.
+- That luck is seldom called clearly richer. That's counted for just the one community above.
 - That Hurlbert's formula agrees with averaging over every subsample.
 - The wording of problems and refusals, and which reason a refused rename gives.
 - The order of samples, the order of problems with a sheet's counts, and that names are sorted by

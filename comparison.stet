@@ -134,6 +134,7 @@ pub fn Survey.compare(self, season: Str, n: Int? = none) -> Comparison fails Inv
   left_out.sort_by(site => site.name[..])
   compared = ranked(compared)
   proof only_names_lower_ranks(compared)
+  proof only_names_distant_sites(compared, self, season, effort)
   comparison = Comparison { n: effort, compared, left_out }
   proof warns_of_each(comparison, self, season)
   comparison
@@ -392,11 +393,44 @@ proof fn only_names_lower_ranks(sites: [ComparedSite]) {
     every above in 0..=rank { not site.clearly_richer_than.has(sites[above].name) }
   }
 
-  prove every i, site in sites {
+  has_distinct_sites(sites)
+}
+
+proof fn has_distinct_sites(sites: [ComparedSite]) {
+  require every name: Text { sites.count(site => site.name == name) <= 1 }
+  claim every i, site in sites {
     every j, other in sites { i == j or site.name != other.name }
   } by {
     prove sites.count(each => each.name == site.name) <= 1
   }
+}
+
+// If one range is over a species above another, the ends that face each other weren't cut off.
+proof fn only_names_distant_sites(sites: [ComparedSite], survey: Survey, season: Str, n: Int?) {
+  require names_poorer(sites), every site in sites { is_compared(site, survey, season, n) }
+  require every name: Text { sites.count(site => site.name == name) <= 1 }
+  require n is not some(0)
+  claim every site in sites {
+    every other in sites {
+      if site.clearly_richer_than.has(other.name) {
+        site.estimate.expected.units > other.estimate.expected.units + 2_000_000
+      }
+    }
+  }
+
+  has_distinct_sites(sites)
+  prove every site in sites {
+    n is some(size) and has_reach(site.estimate, min(size, survey.fields.size))
+  }
+}
+
+spec fn has_reach(estimate: Estimate, most_species: Int) -> Bool {
+  expected = estimate.expected.units
+  1_000_000 <= estimate.low.units <= max(expected - 500_000, 1_000_000)
+    and estimate.low <= estimate.high
+    and min(expected + 500_000, most_species * 1_000_000)
+      <= estimate.high.units
+      <= most_species * 1_000_000
 }
 
 proof fn warns_of_each(comparison: Comparison, survey: Survey, season: Str) {

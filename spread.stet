@@ -7,6 +7,10 @@ import ./rarefaction {
 // The expected number of species in a subsample, its standard deviation, and its likely range.
 pub data Estimate { expected: Richness, spread: Richness, low: Richness, high: Richness }
 
+// The least that a range reaches to each side. This is our own rule, and isn't Colwell's. A spread
+// is 0 at a full catch with fewer than two species caught once, though another catch could differ.
+const least_reach: Richness = 0.5
+
 // `counts` has the number that were caught of each of the protocol's species.
 pub fn estimate(counts: [Int], n: Int) -> Estimate {
   proved require is_catch(counts), 0 <= n <= counts.sum()
@@ -17,11 +21,12 @@ pub fn estimate(counts: [Int], n: Int) -> Estimate {
   proof curve_laws.is_within_limits(counts, n)
   drawn = subsample(counts, n)
   spread = standard_deviation(drawn.chances, unseen_species(counts))
+  reach = max(spread * 2, least_reach)
   Estimate {
     expected: drawn.expected,
     spread,
-    low: max(drawn.expected - spread * 2, 1),
-    high: min(drawn.expected + spread * 2, Richness(min(n, counts.size))),
+    low: max(drawn.expected - reach, 1),
+    high: min(drawn.expected + reach, Richness(min(n, counts.size))),
   }
 }
 
@@ -86,14 +91,15 @@ fn square_root(square: i128) -> Int {
 pub spec fn is_estimate(figures: Estimate, counts: [Int], n: Int) -> Bool {
   expected = figures.expected.units
   spread = figures.spread.units
+  reach = max(2 * spread, 500_000)
   expected == richness_units(counts, n)
     and figures.low.units <= expected <= figures.high.units
     and if n == 0 {
       expected == 0 and spread == 0 and figures.low == 0 and figures.high == 0
     } else {
       spread >= 0
-        and figures.low.units == max(expected - 2 * spread, 1_000_000)
-        and figures.high.units == min(expected + 2 * spread, min(n, counts.size) * 1_000_000)
+        and figures.low.units == max(expected - reach, 1_000_000)
+        and figures.high.units == min(expected + reach, min(n, counts.size) * 1_000_000)
     }
 }
 

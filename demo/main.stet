@@ -16,7 +16,12 @@ fn report() -> List<Text> {
     sheet("fen, week 18", "fen", [("carabus", 61), ("nebria", 30), ("cychrus", 1)]),
     sheet("fen, week 19", "fen", [("carabus", 488), ("nebria", 25)]),
     sheet("fen, week 20", "fen", [("carabus", 52), ("nebria", 14), ("loricera", 2)]),
-    sheet("wood, week 18", "wood", [("carabus", 6), ("nebria", 5), ("loricera", 4)]),
+    sheet("wood, week 18", "wood", [
+      ("carabus", 5),
+      ("nebria", 4),
+      ("loricera", 4),
+      ("cychrus", 2),
+    ]),
     sheet("heath, week 18", "heath", [("carabus", 40), ("nebria", 0)]),
     sheet("heath, week 18", "heath", [("carabus", 4), ("nebria", 0)]),
     sheet("bog, week 18", "bog", [("carabus", 3)]),

@@ -73,7 +73,7 @@ test "a site that caught fewer than n is left out" {
   at_80 = survey.compare("spring", 80)
   expect at_80.n == 80 and ranking(at_80) == ["fen", "heath"]
   expect at_80.compared.map(site => figures(site.estimate))
-    == [[6.982572, 0.981796, 5.018980, 8.946164], [3, 0, 3, 3]]
+    == [[6.982572, 0.981796, 5.018980, 8.946164], [3, 0, 2.5, 3.5]]
   expect left_out(at_80) == [("bog", 0), ("wood", 50)]
   expect ranking(survey.compare("spring", 81)) == ["fen"]
 
@@ -145,8 +145,12 @@ test "a site is clearly richer when its range is more than a species above the o
 }
 
 test "a gap of exactly one species isn't clear" {
-  expect poorer(even_sites().compare("spring"))
-    == [("moor", ["wood"]), ("Heath", []), ("fen", []), ("wood", [])]
+  var survey = even_sites()
+  _ = survey.submit(sheet("dune", "spring", [2, 2, 2, 2, 2]))
+
+  // Dune's range starts at 4.5, and those of Heath and fen end at 3.5.
+  expect poorer(survey.compare("spring"))
+    == [("dune", ["wood"]), ("moor", []), ("Heath", []), ("fen", []), ("wood", [])]
 }
 
 test "a site with no spread isn't clearly richer for two more species" {
@@ -187,9 +191,9 @@ test "under 4% of pairs of catches from one community are called clearly differe
 
 test "poorer sites are named in ranked order" {
   survey = survey_of([
-    sheet("bog", "spring", [12]),
-    sheet("moor", "spring", [2, 2, 2, 2, 2, 2]),
-    sheet("wood", "spring", [4, 4, 4]),
+    sheet("bog", "spring", [14]),
+    sheet("moor", "spring", [2, 2, 2, 2, 2, 2, 2]),
+    sheet("wood", "spring", [4, 4, 3, 3]),
   ])
 
   expect poorer(survey.compare("spring"))

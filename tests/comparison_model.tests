@@ -3,7 +3,19 @@ import traptally { ComparedSite, Comparison, LeftOutSite, Survey, Transcript }
 
 type Count = Int where 0 <= it <= 4
 
-data Pitfall { ants: Count, bees: Count, moths: Count }
+// It takes a lead of over two species to be clearly richer, so a few wouldn't be enough.
+data Pitfall { ants: Count, bees: Count, moths: Count, flies: Count, wasps: Count, bugs: Count }
+
+fn Pitfall.written(self) -> List<(Text, Int)> {
+  [
+    ("ants", @ants),
+    ("bees", @bees),
+    ("moths", @moths),
+    ("flies", @flies),
+    ("wasps", @wasps),
+    ("bugs", @bugs),
+  ]
+}
 
 // There are few of each, so that sheets often share them.
 type Site = wood | fen | moor
@@ -14,8 +26,8 @@ type Effort = Int where 1 <= it <= 12
 data Visit { site: Site, season: Season, label: Label, counts: Pitfall, has_slip: Bool }
 
 fn Visit.transcript(self) -> Transcript {
-  ants = if @has_slip { 5 } else { Int(@counts.ants) }
-  counts: List<(Text, Int)> = [("ants", ants), ("bees", @counts.bees), ("moths", @counts.moths)]
+  var counts = @counts.written()
+  if @has_slip { counts[0].1 = 5 }
   Transcript { label: @label.name, site: @site.name, season: @season.name, counts }
 }
 
@@ -31,7 +43,7 @@ fn totals(visits: [Visit]) -> List<Int> {
     label => visits.filter(visit => visit.label == label and not visit.has_slip).first()?.counts
   )
 
-  [kept.sum(each => each.ants), kept.sum(each => each.bees), kept.sum(each => each.moths)]
+  List.filled_by(6, at => kept.sum(each => each.written()[at].1))
 }
 
 fn missing(visits: [Visit]) -> List<Text> {
