@@ -239,6 +239,38 @@ constant range on one field, such as `bombus + syrphus <= 99`. Separate limits o
 with commas, and not with `and`. A type that narrows another sheet, as SmallMalaise does, has to
 write its limits as plain decimal numbers, and can't name a constant.
 
+### Headings that are numbers
+**Every bounded whole number in a sheet type is counted as a species unless it's skipped, and
+forgetting the `skip` won't stop your build.** Nothing tells a heading, such as a week or a trap's
+number, from a box. So give it a default, skip it, and **leave it out of the counts that you
+submit**. A sheet that has it there is held back.
+
+```stet
+import field/traptally { Sheet, Survey, Transcript }
+
+type Week = Int where 1 <= it <= 53
+
+data Pitfall { week: Week = 1, carabus: u8 }
+Pitfall is Sheet { may read, build; skip week }
+
+fn main() {
+  var survey = Survey.of<Pitfall>()
+
+  // The week goes in the label, and not in the counts.
+  counts: List<(Text, Int)> = [("carabus", 5)]
+  _ = survey.submit(Transcript { label: "week 18", site: "fen", season: "spring", counts })
+
+  for _, sample in survey.samples {
+    Console.print("{sample.observed_species()} species in {sample.individuals()} individuals")
+  }
+}
+```
+```
+1 species in 5 individuals
+```
+Without the `skip`, a sheet with week 18 and carabus 5 would give 2 species in 23 individuals.
+`survey.fields` lists what's counted.
+
 ## What's proved
 The proofs hold for any protocol, and for every call that returns. They leave two large jobs to the
 tests:

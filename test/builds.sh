@@ -73,6 +73,9 @@ readme_block 7 | show_limits SmallMalaise
 prints "syrphus 0 to 7
 bombus 0 to 40"
 
+readme_block 8 >main.stet
+prints "$(readme_block 9)"
+
 no_maximum="Pitfall.carabus doesn't declare the most that its box can hold."
 refuses 'data Pitfall { carabus: Int }' "$no_maximum"
 refuses 'data Pitfall { carabus: Size }' "$no_maximum"

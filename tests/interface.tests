@@ -39,6 +39,36 @@ test "each protocol enforces its own maxima" {
   expect tents.held_back[0].problems == [:over_maximum("ants", 21, 20)]
 }
 
+type Week = Int where 1 <= it <= 53
+
+data Weekly { week: Week = 1, carabus: u8 }
+
+Weekly is Sheet {
+  may read, build
+  skip week
+}
+
+test "a skipped heading isn't a species, and can't be among a sheet's counts" {
+  var survey = Survey.of<Weekly>()
+  expect survey.submit(sheet("fen", [("week", 18), ("carabus", 5)], "a")) == :held_back
+  expect survey.held_back[0].problems.map(problem => "{problem}")
+    == ["week isn't a field of this protocol"]
+  expect survey.submit(sheet("fen", [("carabus", 5)], "b")) == :aggregated
+
+  fen = survey.sample("fen", "spring") else panic("the second sheet was accepted")
+  expect fen.observed_species() == 1 and fen.individuals() == 5
+}
+
+data Unskipped { week: Week = 1, carabus: u8 }
+
+test "a bounded whole number that isn't skipped is counted as a species" {
+  var survey = Survey.of<Unskipped>()
+  expect survey.submit(sheet("fen", [("week", 18), ("carabus", 5)], "a")) == :aggregated
+
+  fen = survey.sample("fen", "spring") else panic("the sheet was accepted")
+  expect fen.observed_species() == 2 and fen.individuals() == 23
+}
+
 data Wide { carabus: u8 }
 type Narrowed = Wide where it.carabus <= 7
 
