@@ -1,4 +1,5 @@
-// Compares 100,000 sites, which has to take under 5 seconds.
+// Compares 100,000 sites, which has to take under 5 seconds in any season whose answer lists only
+// a few names for each.
 import traptally { Comparison, Estimate, Richness, Survey, Transcript }
 
 type Count = Int where 0 <= it <= 999
@@ -55,4 +56,41 @@ fn check_one_poor_site() {
   }
 }
 
-fn main() { check_one_poor_site() }
+// Deals catches out to 100,000 sites in turn, adds one odd site, and counts the names that the
+// answer lists. A site that's dealt several catches has a sheet for each, with the same label.
+fn check_names(shape: Str, deals: [List<List<Int>>], odd: [Int], names: Int) {
+  var survey = Survey.of<Pitfall>()
+  for number in 0..100_000 {
+    for counts in deals[number % deals.size] { submit(edit survey, "site {number}", counts) }
+  }
+
+  submit(edit survey, "odd", odd)
+
+  spring = timed_comparison(shape, survey)
+  if spring.compared.size + spring.left_out.size != 100_001 { panic("sites were lost") }
+  listed = spring.compared.sum(
+    site => site.clearly_richer_than.size + site.missing_sheets.size + site.doubtful_sheets.size
+  ) + spring.left_out.sum(site => site.missing_sheets.size + site.doubtful_sheets.size)
+  if listed != names { panic("the answer lists {listed} names") }
+}
+
+fn main() {
+  check_one_poor_site()
+  check_names("every site tied", [[ten_species]], odd: ten_species, names: 0)
+  check_names("one rich site", [[[55]]], odd: ten_species, names: 100_000)
+
+  // The odd site is ranked between the two kinds. Those below it have ranges too wide to be named.
+  check_names(
+    "the poor site in the middle",
+    [[ten_species], [[50, 1, 1, 1, 1, 1]]],
+    odd: [8, 8, 8, 8, 8, 8, 7],
+    names: 50_000,
+  )
+
+  check_names(
+    "a missing or doubtful sheet at each site",
+    [[[1000]], [[5], [5]], [ten_species, [1000]]],
+    odd: ten_species,
+    names: 100_000,
+  )
+}
