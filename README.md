@@ -156,9 +156,10 @@ because the spread is 0 at a site's full catch whenever fewer than two species w
 range is then cut off below at 1, and above at n and at the number of species in the protocol. At
 n = 0, every figure is 0.
 
-A comparison takes time in proportion to sites times species times n. For 1,000 sites of 200 species
-at n = 1,000, that's two or three seconds. Its `clearly_richer_than` lists can have a name for each
-pair of sites.
+A comparison takes time roughly in proportion to sites times species times n, plus the names that it
+lists. For 1,000 sites of 200 species at n = 1,000, that's two or three seconds, and for 100,000
+sites of 10 species at n = 55, it's under a second if each names only a few others. Its
+`clearly_richer_than` lists can have a name for each pair of sites.
 
 ## Renaming a site
 Names are compared exactly, so "Fen" typed for "fen" makes a site of its own. To mend that, give
@@ -343,3 +344,4 @@ The proofs also need the fields to have different names, which is checked when a
 - The order of samples, the order of problems with a sheet's counts, and that names are sorted by
   code point.
 - That `missing_sheets`, `doubtful_sheets` and `clearly_richer_than` are in order, with no repeats.
+- How long a comparison takes.

@@ -155,22 +155,39 @@ fn ranked(take sites: List<ComparedSite>) -> List<ComparedSite> {
     }
   }
 
-  in_order = sites.sorted_by(site => (-site.estimate.expected, site.name[..]))
-  in_order.map(site => ComparedSite {
-    ..site,
-    clearly_richer_than: clearly_poorer(site.estimate, in_order),
-  })
+  sites.sort_by(site => (-site.estimate.expected, site.name[..]))
+  name_poorer_sites(edit sites)
+  sites
 }
 
-// Returns the names of the sites whose ranges end more than one whole species below this one's.
-fn clearly_poorer(estimate: Estimate, sites: [ComparedSite]) -> List<Text> {
-  claim every name: Text {
-    result.has(name) == any other in sites {
-      other.name == name and estimate.low.units > other.estimate.high.units + 1_000_000
-    }
-  }
+// Gives each site the names of those whose ranges end more than one whole species below its own.
+//
+// Trying every pair would take too long. So this goes from the highest low end to the lowest, since
+// each site's poorer ones are then among those of the site before. Every pass but the first only
+// looks at as many sites as the last one named.
+fn name_poorer_sites(edit sites: List<ComparedSite>) {
+  proved require every site in sites { has_ordered_range(site.estimate) }
+  claim never panics
+  claim names_poorer(sites)
+  claim has_same_figures(sites, old sites)
 
-  sites.filter_map(other => if estimate.low - other.estimate.high > 1 { other.name } else { none })
+  var poorer = List.filled_by(sites.size, rank => rank)
+  by_low_end = poorer.sorted_by(rank => -sites[rank].estimate.low)
+  for at, rank in by_low_end {
+    invariant has_same_figures(sites, old sites)
+    invariant every other in poorer { 0 <= other < sites.size }
+    invariant every later in by_low_end[at..] {
+      every other, site in old sites {
+        if is_clearly_richer((old sites)[later], site) { poorer.has(other) }
+      }
+    }
+
+    invariant every done in by_low_end[..at] { lists_poorer(sites[done], old sites) }
+
+    low = sites[rank].estimate.low
+    poorer.retain(other => low - sites[other].estimate.high > 1)
+    sites[rank].clearly_richer_than = poorer.map(other => sites[other].name)
+  }
 }
 
 // Returns none if no site caught anything.
@@ -371,13 +388,25 @@ spec fn is_ranked(sites: [ComparedSite]) -> Bool {
   }
 }
 
+spec fn is_clearly_richer(site: ComparedSite, other: ComparedSite) -> Bool {
+  site.estimate.low.units > other.estimate.high.units + 1_000_000
+}
+
+spec fn lists_poorer(site: ComparedSite, sites: [ComparedSite]) -> Bool {
+  every name: Text {
+    site.clearly_richer_than.has(name)
+      == any other in sites { other.name == name and is_clearly_richer(site, other) }
+  }
+}
+
 spec fn names_poorer(sites: [ComparedSite]) -> Bool {
-  every site in sites {
-    every name: Text {
-      site.clearly_richer_than.has(name) == any other in sites {
-        other.name == name and site.estimate.low.units > other.estimate.high.units + 1_000_000
-      }
-    }
+  every site in sites { lists_poorer(site, sites) }
+}
+
+// The sites are in the same order, and only differ in which others they name.
+spec fn has_same_figures(after: [ComparedSite], before: [ComparedSite]) -> Bool {
+  after.size == before.size and every rank, site in after {
+    identical(site, ComparedSite { ..before[rank], clearly_richer_than: site.clearly_richer_than })
   }
 }
 

@@ -200,6 +200,34 @@ test "poorer sites are named in ranked order" {
     == [("moor", ["wood", "bog"]), ("wood", ["bog"]), ("bog", [])]
 }
 
+test "a site with a wide range names fewer than one ranked below it" {
+  survey = survey_of([
+    sheet("fen", "spring", [19, 1, 1, 1, 1, 1]),
+    sheet("moor", "spring", [5, 5, 5, 5, 4]),
+    sheet("wood", "spring", [12, 12]),
+    sheet("bog", "spring", [24]),
+  ])
+
+  expect poorer(survey.compare("spring"))
+    == [("fen", ["bog"]), ("moor", ["wood", "bog"]), ("wood", []), ("bog", [])]
+}
+
+// Species that were caught once widen a range, so these sites' ends aren't in ranked order.
+data Catch { common: Int, once: Int } where 1 <= common <= 7, 0 <= once <= 3
+
+test "each of many sites names just its poorer ones, in ranked order" (catches: List<Catch>) {
+  sheets = List.filled_by(catches.size, at => {
+    counts = List.filled(catches[at].common, 20) + List.filled(catches[at].once, 1)
+    sheet("site {at}", "spring", counts)
+  })
+
+  sites = survey_of(sheets).compare("spring").compared
+  for site in sites {
+    expect site.clearly_richer_than
+      == sites.filter(other => site.estimate.low > other.estimate.high + 1).map(other => other.name)
+  }
+}
+
 fn with_slips() -> Survey {
   survey_of([
     sheet("fen", "spring", [1000], "w3"),
