@@ -1,12 +1,7 @@
 # Notes
 
 ## Open questions about the spec
-- What should a rename do if both names have an aggregated sheet with the same season and label?
-  Joining them would break rule 8, and might count one paper sheet twice, so the whole rename is
-  refused. So a sheet that was typed under "Fen", and then again under "fen", can't be mended by a
-  rename. Should there be a way to withdraw one of the two?
-- What should a rename do if a joined sample would have over 10¹² individuals? No sample may, and
-  no count may be cut down, so the whole rename is refused.
+None.
 
 ## Rules that must always hold
 1. A sheet with any count over its declared maximum adds nothing to any total, even if that species
