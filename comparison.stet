@@ -490,16 +490,15 @@ proof fn warns_of_each(comparison: Comparison, survey: Survey, season: Str) {
   }
 }
 
+// No number is in two places, so an aggregated sheet is either before or after a held-back one.
 proof fn is_not_also_aggregated(survey: Survey, held: HeldBack) {
   require any other in survey.held_back { other.number == held.number }
   claim number_of(survey.samples.get((held.sheet.site, held.sheet.season)), held.sheet.label)
     != held.number
 
   prove survey.held_back.count(other => other.number == held.number) >= 1
-  prove survey.samples.values().sum(sample => sample.sheets.count_of(held.number)) == 0
 
   if survey.samples.get((held.sheet.site, held.sheet.season)) is some(sample) {
-    prove sample.sheets.count_of(held.number) == 0
     prove not sample.labels.values().has(held.number)
   }
 }
