@@ -312,7 +312,7 @@ tests:
 - Going by the ranges that are listed, a site names exactly those that it's clearly richer than. It
   never names itself, a site ranked above it, or one that expects at most two species fewer.
 - A site's missing sheets are exactly its held-back labels that have no aggregated sheet.
-- Its doubtful sheets are exactly the labels that have an aggregated sheet and a later held-back one.
+- Its doubtful sheets are exactly its labels with an aggregated sheet and a later held-back one.
 - Each held-back sheet's label is listed at its site, as missing or as doubtful and never both,
   unless a later sheet was aggregated under that site, season and label.
 
