@@ -18,32 +18,25 @@ None.
 8. No two aggregated sheets have the same site, season and label.
 9. A season's comparison lists every site with a sheet in that season exactly once. Those compared
    all have the same n, and none caught fewer.
-10. A range always contains its expected species, which is the curve's own point.
+10. A range always contains its expected species, which is the curve's own point. At an n above 0,
+    it reaches at least half a species to each side, until it's cut off.
 11. A site is never clearly richer than itself, or than one ranked above it.
-12. After a rename, nothing is listed under the old name, and every site but those two is as it was.
-13. A refused rename changes nothing.
-14. Each held-back sheet's label is listed in its season's comparison, as missing or as doubtful and
+12. A refused rename changes nothing. After any other, nothing is listed under the old name, and
+    every site but those two is as it was.
+13. Each held-back sheet's label is listed in its season's comparison, as missing or as doubtful and
     never both, unless a later sheet was aggregated under that site, season and label.
-15. Until it's cut off, a range at n above 0 reaches at least half a species to each side.
 
 ## Other rules
-- A season is a name that the caller gives. Sites, seasons and species are compared exactly, so
-  "Fen" and "fen " start samples of their own, with no warning.
-- A condition on a sheet type that can't be read stops its user's build, even if it's only about a
-  skipped field, as `collector != ""` is.
-- A sheet type stops its user's build if it's a tuple, or if no count fits one of its boxes.
-- Samples are listed in the order of their first aggregated sheet. A site and season whose sheets
-  were all held back has no sample.
+- A season is a name that the caller gives. Seasons and species are compared exactly.
+- A sheet type stops its user's build if it's a tuple, if no count fits one of its boxes, or if it
+  has an unreadable condition that's only about a skipped field, as `collector != ""` is.
+- A site and season whose sheets were all held back has no sample.
 - A sheet of zeros is aggregated, and a sample with no individuals has the curve `[0]`.
 - A sheet's problems are listed in the order of the protocol's fields, and then its unknown names as
   first written. A repeated species comes before its counts that break a limit, which are in the
   order written. A repeated unknown name is only listed as unknown.
-- "it repeats sheet 1" comes after any other problems. A sheet that was held back stays listed with
-  the same problems, even once a corrected copy is aggregated or its site is renamed.
 - A sheet that would take a sample past 10¹² individuals is listed with that limit and no field,
   since no one box is at fault.
-- An n under 1 is refused even for a season with no sheets.
-- A sheet counts as missing whatever it was held back for, even if all of its counts are 0.
 - A refused rename gives one reason. If the two names are the same, that's the reason, even if no
   sheet has that name. Otherwise it's about the first of the old name's samples that can't be
   joined: its first label that the new name has too, or else the limit on individuals.
