@@ -1,20 +1,18 @@
+import ./tests/helpers { written_sheet }
+
 type Digit = Int where 0 <= it <= 9
 
 data Pitfall { ants: Int, bees: Digit, moths: Digit = 0 } where 0 <= ants <= 99
-
-fn sheet(site: Str, season: Str, counts: [(Text, Int)], label: Str = "trap 1") -> Transcript {
-  Transcript { label, site, season, counts }
-}
 
 fn Survey.totals(self, site: Str, season: Str) -> List<Int>? { @sample(site, season)?.totals }
 
 test "sheets are added up by site and season" {
   var survey = Survey.of<Pitfall>()
-  expect survey.submit(sheet("fen", "spring", [("ants", 99), ("bees", 1)])) == :aggregated
-  expect survey.submit(sheet("fen", "summer", [("ants", 5), ("bees", 0)])) == :aggregated
-  expect survey.submit(sheet("wood", "spring", [("moths", 2), ("bees", 3), ("ants", 4)]))
+  expect survey.submit(written_sheet([("ants", 99), ("bees", 1)])) == :aggregated
+  expect survey.submit(written_sheet([("ants", 5), ("bees", 0)], season: "summer")) == :aggregated
+  expect survey.submit(written_sheet([("moths", 2), ("bees", 3), ("ants", 4)], site: "wood"))
     == :aggregated
-  expect survey.submit(sheet("fen", "spring", [("ants", 99), ("bees", 2)], "trap 2")) == :aggregated
+  expect survey.submit(written_sheet([("ants", 99), ("bees", 2)], "trap 2")) == :aggregated
 
   expect survey.samples.keys() == [("fen", "spring"), ("fen", "summer"), ("wood", "spring")]
   expect survey.totals("fen", "summer") == [5, 0, 0]
@@ -30,9 +28,9 @@ test "sheets are added up by site and season" {
 
 test "an overflowing sheet adds nothing, not even its good counts" {
   var survey = Survey.of<Pitfall>()
-  slip = sheet("fen", "spring", [("ants", 100), ("bees", 1), ("moths", 44)])
+  slip = written_sheet([("ants", 100), ("bees", 1), ("moths", 44)])
   expect survey.submit(slip) == :held_back and survey.samples.is_empty()
-  expect survey.submit(sheet("fen", "spring", [("ants", 10), ("bees", 1)], "trap 2")) == :aggregated
+  expect survey.submit(written_sheet([("ants", 10), ("bees", 1)], "trap 2")) == :aggregated
   expect survey.submit(slip) == :held_back and survey.totals("fen", "spring") == [10, 1, 0]
 
   problems: List<Problem> = [:over_maximum("ants", 100, 99), :over_maximum("moths", 44, 9)]
@@ -52,7 +50,7 @@ test "sites and seasons are told apart exactly" {
   ]
   var survey = Survey.of<Pitfall>()
   for ants, (site, season) in places {
-    _ = survey.submit(sheet(site, season, [("ants", ants), ("bees", 0)]))
+    _ = survey.submit(written_sheet([("ants", ants), ("bees", 0)], site: site, season: season))
   }
 
   for ants, (site, season) in places { expect survey.totals(site, season) == [ants, 0, 0] }
@@ -63,7 +61,7 @@ type Scarce = Usual where it.bees <= 7
 
 test "a blank box counts as its default, which has to fit too" {
   var usual = Survey.of<Usual>(), scarce = Survey.of<Scarce>()
-  blank = sheet("fen", "spring", [("ants", 1)])
+  blank = written_sheet([("ants", 1)])
   expect usual.submit(blank) == :aggregated and usual.totals("fen", "spring") == [1, 8]
   expect scarce.submit(blank) == :held_back
   expect scarce.held_back[0].problems == [:blank("bees")]
@@ -73,12 +71,10 @@ data Vast { ants: Int, bees: Int } where ants < 1 << 62, bees <= 9_223_372_036_8
 
 test "a sheet that would overfill its sample is held back" {
   var survey = Survey.of<Vast>()
-  expect survey.submit(sheet("fen", "spring", [("ants", 9), ("bees", Int.max_value())]))
-    == :held_back
-  expect survey.submit(sheet("fen", "spring", [("ants", 999_999_999_999), ("bees", 1)]))
-    == :aggregated
-  expect survey.submit(sheet("fen", "spring", [("ants", 0), ("bees", 1)], "trap 2")) == :held_back
-  expect survey.submit(sheet("wood", "spring", [("ants", 0), ("bees", 1)])) == :aggregated
+  expect survey.submit(written_sheet([("ants", 9), ("bees", Int.max_value())])) == :held_back
+  expect survey.submit(written_sheet([("ants", 999_999_999_999), ("bees", 1)])) == :aggregated
+  expect survey.submit(written_sheet([("ants", 0), ("bees", 1)], "trap 2")) == :held_back
+  expect survey.submit(written_sheet([("ants", 0), ("bees", 1)], site: "wood")) == :aggregated
 
   expect survey.totals("fen", "spring") == [999_999_999_999, 1]
   expect "{survey.held_back[1].problems[0]}"
@@ -98,7 +94,9 @@ test "a survey agrees with filtering and summing a list" (visits: List<Visit>) {
   for number, visit in visits {
     counts =
       [("ants", Int(visit.ants)), ("bees", Int(visit.bees))].map(((name, n)) => (Text(name), n))
-    outcome = survey.submit(sheet(visit.site.name, visit.season.name, counts, "trap {number}"))
+    outcome = survey.submit(
+      written_sheet(counts, "trap {number}", site: visit.site.name, season: visit.season.name)
+    )
     expect (outcome == :aggregated) == visit.is_good()
   }
 

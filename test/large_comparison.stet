@@ -1,29 +1,9 @@
 // Compares 100,000 sites, which has to take under 5 seconds in any season whose answer lists only
 // a few names for each.
-import traptally { Comparison, Estimate, Richness, Survey, Transcript }
-
-type Count = Int where 0 <= it <= 999
-
-data Pitfall {
-  s0: Count = 0,
-  s1: Count = 0,
-  s2: Count = 0,
-  s3: Count = 0,
-  s4: Count = 0,
-  s5: Count = 0,
-  s6: Count = 0,
-  s7: Count = 0,
-  s8: Count = 0,
-  s9: Count = 0,
-}
+import traptally { Comparison, Survey }
+import /tests/helpers { TenSpecies, figures, sheet }
 
 const ten_species: List<Int> = [10, 9, 8, 7, 6, 5, 4, 3, 2, 1]
-
-// `first` has the counts of the protocol's first species, in order.
-fn submit(edit survey: Survey, site: Str, first: [Int]) {
-  counts = List.filled_by(first.size, at => ("s{at}", first[at]))
-  _ = survey.submit(Transcript { label: "w1", site, season: "spring", counts })
-}
 
 fn timed_comparison(shape: Str, survey: Survey) -> Comparison {
   started = Clock.monotonic()
@@ -34,24 +14,23 @@ fn timed_comparison(shape: Str, survey: Survey) -> Comparison {
   spring
 }
 
-fn has_figures(estimate: Estimate, figures: [Richness]) -> Bool {
-  [estimate.expected, estimate.spread, estimate.low, estimate.high] == figures
-}
-
 fn check_one_poor_site() {
-  var survey = Survey.of<Pitfall>()
-  for number in 0..100_000 { submit(edit survey, "site {number}", ten_species) }
-  submit(edit survey, "poor", [55])
+  var survey = Survey.of<TenSpecies>()
+  for number in 0..100_000 {
+    _ = survey.submit(sheet("site {number}", "spring", ten_species))
+  }
+
+  _ = survey.submit(sheet("poor", "spring", [55]))
 
   sites = timed_comparison("one poor site", survey).compared
   if sites.size != 100_001 { panic("sites were lost") }
   poor = sites[100_000]
-  if poor.name != "poor" or not has_figures(poor.estimate, [1, 0, 1, 1.5]) {
+  if poor.name != "poor" or figures(poor.estimate) != [1, 0, 1, 1.5] {
     panic("the last site is wrong")
   }
 
   for site in sites[..100_000] {
-    if not has_figures(site.estimate, [10, 0, 9.5, 10]) { panic("an estimate is wrong") }
+    if figures(site.estimate) != [10, 0, 9.5, 10] { panic("an estimate is wrong") }
     if site.clearly_richer_than != ["poor"] { panic("the poorer sites are wrong") }
   }
 }
@@ -59,12 +38,14 @@ fn check_one_poor_site() {
 // Deals catches out to 100,000 sites in turn, adds one odd site, and counts the names that the
 // answer lists. A site that's dealt several catches has a sheet for each, with the same label.
 fn check_names(shape: Str, deals: [List<List<Int>>], odd: [Int], names: Int) {
-  var survey = Survey.of<Pitfall>()
+  var survey = Survey.of<TenSpecies>()
   for number in 0..100_000 {
-    for counts in deals[number % deals.size] { submit(edit survey, "site {number}", counts) }
+    for counts in deals[number % deals.size] {
+      _ = survey.submit(sheet("site {number}", "spring", counts))
+    }
   }
 
-  submit(edit survey, "odd", odd)
+  _ = survey.submit(sheet("odd", "spring", odd))
 
   spring = timed_comparison(shape, survey)
   if spring.compared.size + spring.left_out.size != 100_001 { panic("sites were lost") }

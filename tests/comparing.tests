@@ -1,36 +1,7 @@
 // Compares a season's sites, as another program would.
 import random
-import traptally { Comparison, Estimate, InvalidEffort, Richness, Survey, Transcript }
-
-type Count = Int where 0 <= it <= 999
-
-data Pitfall {
-  s0: Count = 0,
-  s1: Count = 0,
-  s2: Count = 0,
-  s3: Count = 0,
-  s4: Count = 0,
-  s5: Count = 0,
-  s6: Count = 0,
-  s7: Count = 0,
-  s8: Count = 0,
-  s9: Count = 0,
-}
-
-// `first` has the counts of the protocol's first species, in order.
-fn sheet(site: Str, season: Str, first: [Int], label: Str = "w1") -> Transcript {
-  Transcript { label, site, season, counts: List.filled_by(first.size, at => ("s{at}", first[at])) }
-}
-
-fn survey_of(sheets: [Transcript]) -> Survey {
-  var survey = Survey.of<Pitfall>()
-  for each_sheet in sheets { _ = survey.submit(each_sheet) }
-  survey
-}
-
-fn figures(estimate: Estimate) -> List<Richness> {
-  [estimate.expected, estimate.spread, estimate.low, estimate.high]
-}
+import traptally { Comparison, InvalidEffort, Survey }
+import ./helpers { figures, sheet, survey_of }
 
 fn ranking(comparison: Comparison) -> List<Text> { comparison.compared.map(site => site.name) }
 

@@ -1,5 +1,6 @@
 // Checks comparisons against a slow model, which works from the list of sheets and nothing else.
 import traptally { ComparedSite, Comparison, LeftOutSite, Survey, Transcript }
+import ./helpers { survey_for }
 
 type Count = Int where 0 <= it <= 4
 
@@ -31,10 +32,8 @@ fn Visit.transcript(self) -> Transcript {
   Transcript { label: @label.name, site: @site.name, season: @season.name, counts }
 }
 
-fn survey_of(visits: [Visit]) -> Survey {
-  var survey = Survey.of<Pitfall>()
-  for visit in visits { _ = survey.submit(visit.transcript()) }
-  survey
+fn survey_after(visits: [Visit]) -> Survey {
+  survey_for<Pitfall>(visits.map(visit => visit.transcript()))
 }
 
 // These three take the visits to one site in one season.
@@ -86,7 +85,7 @@ fn model(visits: [Visit], season: Season, given: Int?) -> Comparison {
         name,
         individuals,
         observed_species: totals(here).count(total => total != 0),
-        estimate: survey_of(here).sample(name, season.name)?.estimate(size) else panic("enough"),
+        estimate: survey_after(here).sample(name, season.name)?.estimate(size) else panic("enough"),
         clearly_richer_than: [],
         missing_sheets: missing(here),
         doubtful_sheets: doubtful(here),
@@ -123,7 +122,7 @@ fn model(visits: [Visit], season: Season, given: Int?) -> Comparison {
 }
 
 test "a comparison agrees with the model" (visits: List<Visit>, n: Effort) {
-  survey = survey_of(visits)
+  survey = survey_after(visits)
   for season in Season.all {
     expect survey.compare(season.name) == model(visits, season, none)
     expect survey.compare(season.name, n) == model(visits, season, n)
@@ -131,7 +130,7 @@ test "a comparison agrees with the model" (visits: List<Visit>, n: Effort) {
 }
 
 test "a comparison follows from the renamed sheets" (visits: List<Visit>, from: Site, to: Site) {
-  var survey = survey_of(visits)
+  var survey = survey_after(visits)
   is_refused = {
     _ = survey.rename_site(from.name, to.name)
     false

@@ -1,43 +1,38 @@
 // Submits species and sheets that were copied twice, in the way that README.md shows.
 import traptally { Survey, Transcript }
+import ./helpers { OneVastBox, Word, held_back_in_words, sheet, written_sheet }
 
 type TwoDigits = Int where 0 <= it <= 99
 
 data Pitfall { carabus: TwoDigits, nebria: TwoDigits, cychrus: TwoDigits = 0 }
 
-fn sheet(label: Str, counts: [(Text, Int)]) -> Transcript {
-  Transcript { label, site: "fen", season: "spring", counts }
-}
-
-// Returns each held-back sheet's number, with its problems in words.
-fn listed(survey: Survey) -> List<(Int, List<Text>)> {
-  survey.held_back.map(held => (held.number, held.problems.map(problem => "{problem}")))
-}
-
 test "a count that fits doesn't hide an earlier one that's over its maximum" {
   var survey = Survey.of<Pitfall>()
-  slip = sheet("week 18", [("carabus", 488), ("nebria", 25), ("carabus", 2)])
+  slip = written_sheet([("carabus", 488), ("nebria", 25), ("carabus", 2)], "week 18")
   expect survey.submit(slip) == :held_back and survey.samples.is_empty()
-  expect listed(survey)
+  expect held_back_in_words(survey)
     == [(0, ["carabus is written more than once", "carabus is 488, over its maximum of 99"])]
   expect survey.held_back[0].sheet.counts == [("carabus", 488), ("nebria", 25), ("carabus", 2)]
 }
 
 test "a species that's written twice is held back, even if its counts fit or are equal" {
   var survey = Survey.of<Pitfall>()
-  expect survey.submit(sheet("week 18", [("carabus", 5), ("nebria", 1), ("carabus", 5)]))
+  expect survey.submit(written_sheet([("carabus", 5), ("nebria", 1), ("carabus", 5)], "week 18"))
     == :held_back
-  expect survey.submit(sheet("week 19", [("carabus", 61), ("nebria", 30), ("carabus", 1)]))
+  expect survey.submit(written_sheet([("carabus", 61), ("nebria", 30), ("carabus", 1)], "week 19"))
     == :held_back
 
   expect survey.samples.is_empty()
-  expect listed(survey)
+  expect held_back_in_words(survey)
     == [(0, ["carabus is written more than once"]), (1, ["carabus is written more than once"])]
 }
 
 test "a sheet with repeats has each problem listed once, in the protocol's order" {
   var survey = Survey.of<Pitfall>()
-  slip = sheet("week 18", [("zz", 1), ("nebria", 100), ("zz", 2), ("nebria", -1), ("nebria", 100)])
+  slip = written_sheet(
+    [("zz", 1), ("nebria", 100), ("zz", 2), ("nebria", -1), ("nebria", 100)],
+    "week 18",
+  )
   expect survey.submit(slip) == :held_back
   expect survey.held_back[0].problems.map(problem => "{problem}") == [
     "carabus is blank",
@@ -93,7 +88,7 @@ test "no count is lost, whatever is copied" (drawn: List<(Name, Count)>, is_fill
 
   var survey = Survey.of<Pitfall>()
   counts = copied.map(((name, count)) => (Text(name.name), count.value))
-  outcome = survey.submit(sheet("week 18", counts))
+  outcome = survey.submit(written_sheet(counts, "week 18"))
   if survey.sample("fen", "spring") is some(sample) {
     expect outcome == :aggregated and survey.held_back.is_empty()
     expect sample.individuals() == counts.sum(((_, count)) => count)
@@ -101,17 +96,17 @@ test "no count is lost, whatever is copied" (drawn: List<(Name, Count)>, is_fill
     expect expected_problems(copied) == []
   } else {
     expect outcome == :held_back and expected_problems(copied) != []
-    expect listed(survey) == [(0, expected_problems(copied))]
+    expect held_back_in_words(survey) == [(0, expected_problems(copied))]
   }
 }
 
 test "a sheet that's entered twice counts once" {
   var survey = Survey.of<Pitfall>()
-  week_19 = sheet("week 19", [("carabus", 3), ("nebria", 9), ("cychrus", 2)])
-  expect survey.submit(sheet("week 18", [("carabus", 40), ("nebria", 1)])) == :aggregated
+  week_19 = written_sheet([("carabus", 3), ("nebria", 9), ("cychrus", 2)], "week 19")
+  expect survey.submit(written_sheet([("carabus", 40), ("nebria", 1)], "week 18")) == :aggregated
   expect survey.submit(week_19) == :aggregated
   expect survey.submit(week_19) == :held_back
-  expect listed(survey) == [(2, ["it repeats sheet 1"])]
+  expect held_back_in_words(survey) == [(2, ["it repeats sheet 1"])]
 
   fen = survey.sample("fen", "spring") else panic("two sheets were accepted")
   expect fen.sheets == [0, 1] and fen.totals == [43, 10, 2]
@@ -121,12 +116,12 @@ test "a sheet that's entered twice counts once" {
 test "a held-back sheet doesn't use up its label, and a repeat is listed after other problems" {
   var survey = Survey.of<Pitfall>()
   for carabus in [488, 48, 100] {
-    _ = survey.submit(sheet("week 19", [("nebria", 25), ("carabus", carabus)]))
+    _ = survey.submit(written_sheet([("nebria", 25), ("carabus", carabus)], "week 19"))
   }
 
   fen = survey.sample("fen", "spring") else panic("the corrected copy was accepted")
   expect fen.sheets == [1] and fen.totals == [48, 25, 0]
-  expect listed(survey) == [
+  expect held_back_in_words(survey) == [
     (0, ["carabus is 488, over its maximum of 99"]),
     (2, ["carabus is 100, over its maximum of 99", "it repeats sheet 1"]),
   ]
@@ -146,29 +141,20 @@ test "labels are compared exactly, within a site and season, and may be empty" {
     _ = survey.submit(Transcript { label, site, season, counts: [("carabus", 1), ("nebria", 1)] })
   }
 
-  expect listed(survey) == [(5, ["it repeats sheet 4"])]
+  expect held_back_in_words(survey) == [(5, ["it repeats sheet 4"])]
   expect survey.sample("fen", "spring")?.totals == [3, 3, 0]
 }
 
-data Vast { carabus: Int } where carabus <= 1_000_000_000_000
-
 test "the limit on individuals isn't listed for a repeat, and doesn't use up a label" {
-  var survey = Survey.of<Vast>()
-  expect survey.submit(sheet("a", [("carabus", 1_000_000_000_000)])) == :aggregated
-  expect survey.submit(sheet("a", [("carabus", 1)])) == :held_back
-  expect survey.submit(sheet("b", [("carabus", 1)])) == :held_back
-  expect survey.submit(sheet("b", [("carabus", 0)])) == :aggregated
-  expect listed(survey) == [
+  var survey = Survey.of<OneVastBox>()
+  expect survey.submit(sheet("fen", "spring", [1_000_000_000_000], "a")) == :aggregated
+  expect survey.submit(sheet("fen", "spring", [1], "a")) == :held_back
+  expect survey.submit(sheet("fen", "spring", [1], "b")) == :held_back
+  expect survey.submit(sheet("fen", "spring", [0], "b")) == :aggregated
+  expect held_back_in_words(survey) == [
     (1, ["it repeats sheet 0"]),
     (2, ["its site and season would have over 1000000000000 individuals"]),
   ]
-}
-
-// Sites, seasons and labels share these words, so that mixing them up would show.
-table Word | text: Str {
-  empty    | ""
-  lower    | "a"
-  upper    | "A"
 }
 
 data Entry { site: Word, season: Word, label: Word, carabus: Count }
@@ -197,7 +183,7 @@ test "each paper sheet is counted once, from its first sound copy" (entries: Lis
     if problems.is_empty() { counted.push((number, entry)) } else { held.push((number, problems)) }
   }
 
-  expect listed(survey) == held
+  expect held_back_in_words(survey) == held
   expect survey.samples.values().sum(sample => sample.sheets.size) == counted.size
   for (site, season), sample in survey.samples {
     here = counted.filter(((_, entry)) => entry.site.text == site and entry.season.text == season)

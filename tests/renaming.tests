@@ -1,35 +1,10 @@
 // Renames sites, as another program would.
-import traptally { RefusedRename, Survey, Transcript }
-
-type Count = Int where 0 <= it <= 999
-
-data Pitfall {
-  s0: Count = 0,
-  s1: Count = 0,
-  s2: Count = 0,
-  s3: Count = 0,
-  s4: Count = 0,
-  s5: Count = 0,
-  s6: Count = 0,
-  s7: Count = 0,
-  s8: Count = 0,
-  s9: Count = 0,
-}
-
-// `first` has the counts of the protocol's first species, in order.
-fn sheet(site: Str, season: Str, first: [Int], label: Str = "w1") -> Transcript {
-  Transcript { label, site, season, counts: List.filled_by(first.size, at => ("s{at}", first[at])) }
-}
-
-fn survey_of(sheets: [Transcript]) -> Survey {
-  var survey = Survey.of<Pitfall>()
-  for each_sheet in sheets { _ = survey.submit(each_sheet) }
-  survey
-}
+import traptally { RefusedRename, Survey }
+import ./helpers { OneVastBox, sheet, survey_of }
 
 // Returns each sample's site and season, with its totals up to the last that isn't 0, and its
 // sheets.
-fn listed(survey: Survey) -> List<(Text, Text, List<Int>, List<Int>)> {
+fn sample_rows(survey: Survey) -> List<(Text, Text, List<Int>, List<Int>)> {
   survey.samples.map((place, sample) => {
     last = sample.totals.find_last_where(total => total != 0) else -1
     (place.0, place.1, sample.totals[..last + 1], sample.sheets)
@@ -79,7 +54,7 @@ test "a later sheet with the old name starts that site afresh" {
   var survey = with_a_slip()
   _ = survey.rename_site("Fen", "fen")
   expect survey.submit(sheet("Fen", "spring", [4], "w9")) == :aggregated
-  expect listed(survey) == [
+  expect sample_rows(survey) == [
     ("fen", "spring", [67, 35, 10, 1], [0, 1, 3]),
     ("wood", "spring", [20, 10, 8, 5, 3, 2, 1, 1], [2]),
     ("Fen", "spring", [4], [4]),
@@ -94,7 +69,7 @@ test "a rename moves every season's sheets, held back or not" {
     sheet("fen", "autumn", [1000]),
   ])
   expect survey.rename_site("fen", "marsh") == 3
-  expect listed(survey) == [
+  expect sample_rows(survey) == [
     ("marsh", "spring", [3], [0]),
     ("wood", "spring", [4], [1]),
     ("marsh", "summer", [1, 1], [2]),
@@ -115,7 +90,7 @@ test "a merged sample is listed by its first sheet, whichever name is kept" {
   ])
   (old_name, new_name) = each(("Fen", "fen"), ("fen", "Fen"))
   expect survey.rename_site(old_name, new_name) == 1
-  expect listed(survey) == [(new_name, "spring", [1, 3], [0, 2]), ("wood", "spring", [2], [1])]
+  expect sample_rows(survey) == [(new_name, "spring", [1, 3], [0, 2]), ("wood", "spring", [2], [1])]
 }
 
 test "held-back sheets keep their places, and the missing ones follow from both names" {
@@ -167,10 +142,8 @@ test "a moved sheet's label is taken at the new name, and is free at the old one
   expect survey.submit(sheet("Fen", "spring", [2, 0, 0, 1], "w2")) == :aggregated
 }
 
-data Vast { s0: Int } where s0 <= 1_000_000_000_000
-
 test "a rename can fill a sample to its limit on individuals, and no further" {
-  var survey = Survey.of<Vast>()
+  var survey = Survey.of<OneVastBox>()
   _ = survey.submit(sheet("fen", "spring", [999_999_999_999]))
   _ = survey.submit(sheet("Fen", "spring", [1], "w2"))
   _ = survey.submit(sheet("FEN", "summer", [1], "w3"))

@@ -1,16 +1,10 @@
 // Checks renames against a slow model, which keeps a list of the sheets and nothing else.
 import traptally { HeldBack, Problem, RefusedRename, Survey, Transcript }
+import ./helpers { Word }
 
 const limit = 1_000_000_000_000
 
 data Vast { ants: Int } where ants <= 600_000_000_000
-
-// Sites and seasons share these words, so that mixing them up would show.
-table Word | text: Str {
-  empty    | ""
-  lower    | "a"
-  upper    | "A"
-}
 
 type Label = w1 | w2 | w3 | w4
 
