@@ -21,10 +21,16 @@ pub data TenSpecies {
 // A protocol whose one box can fill a sample to its limit on individuals.
 pub data OneVastBox { s0: Int } where s0 <= 1_000_000_000_000
 
-// A sheet for one of the protocols above. `first` has the counts of its first species, in order.
+// A sheet for TenSpecies or OneVastBox. `first` has the counts of its first species, in order.
 pub fn sheet(site: Str, season: Str, first: [Int], label: Str = "w1") -> Transcript {
   written_sheet(List.filled_by(first.size, at => ("s{at}", first[at])), label, site, season)
 }
+
+pub type TwoDigits = Int where 0 <= it <= 99
+
+// Two protocols for sheets that name their species. Each has a box that must be filled in.
+pub data Insects { ants: TwoDigits, bees: TwoDigits = 0, moths: TwoDigits = 0 }
+pub data Beetles { carabus: TwoDigits, nebria: TwoDigits, cychrus: TwoDigits = 0 }
 
 // A sheet for any protocol, with each name as it was written.
 pub fn written_sheet(

@@ -1,36 +1,12 @@
-// Uses the package as another program would.
+// Declares sheet types, as another program would, and submits sheets to see what each allows.
 import traptally { Sheet, Survey }
-import ./helpers { written_sheet }
-
-type TwoDigits = Int where 0 <= it <= 99
-
-data Pitfall { ants: TwoDigits, bees: TwoDigits = 0, moths: TwoDigits = 0 }
-
-test "a curve comes from the accepted sheets alone" {
-  var survey = Survey.of<Pitfall>()
-  _ = survey.submit(written_sheet([("ants", 1), ("bees", 1)]))
-  _ = survey.submit(written_sheet([("ants", 100), ("moths", 1)], "trap 2"))
-  _ = survey.submit(written_sheet([("ants", 1)], "trap 3"))
-
-  fen = survey.sample("fen", "spring") else panic("two sheets were accepted")
-  expect fen.curve() == [0, 1, 1.666667, 2]
-  expect fen.expected_species(2) == 1.666667 and fen.expected_species(3) == 2
-  expect fen.expected_species(each(-1, 4)) is none
-}
-
-test "an empty trap is aggregated, and has no point at one individual" {
-  var survey = Survey.of<Pitfall>()
-  expect survey.submit(written_sheet([("ants", 0)])) == :aggregated
-
-  fen = survey.sample("fen", "spring") else panic("the sheet was accepted")
-  expect fen.curve() == [0] and fen.expected_species(1) is none
-}
+import ./helpers { Insects, written_sheet }
 
 type Malaise { collector: Text = "", ants: u8 } where ants <= 20
 Malaise is Sheet { skip collector }
 
 test "each protocol enforces its own maxima" {
-  var pitfalls = Survey.of<Pitfall>(), tents = Survey.of<Malaise>()
+  var pitfalls = Survey.of<Insects>(), tents = Survey.of<Malaise>()
   expect pitfalls.submit(written_sheet([("ants", 21)])) == :aggregated
   expect tents.submit(written_sheet([("ants", 21)])) == :held_back
   expect tents.held_back[0].problems == [:over_maximum("ants", 21, 20)]
@@ -95,13 +71,4 @@ data ForJavaScript { carabus: WideInt } where carabus <= 99
 
 test "a WideInt can be given a maximum" {
   expect Survey.of<ForJavaScript>().fields[0].maximum == 99
-}
-
-test "a sample has an estimate for each point of its curve, and for no other" {
-  var survey = Survey.of<Pitfall>()
-  _ = survey.submit(written_sheet([("ants", 9), ("bees", 1), ("moths", 1)]))
-
-  fen = survey.sample("fen", "spring") else panic("the sheet was accepted")
-  for n, point in fen.curve() { expect fen.estimate(n)?.expected == point }
-  expect fen.estimate(each(-1, 12, Int.min_value(), Int.max_value())) is none
 }
