@@ -1,6 +1,6 @@
-// Makes sheets and surveys for the tests. It isn't a .tests file, so that the scripts in test/ can
-// import it too.
-import traptally { Estimate, Richness, Sheet, Survey, Transcript }
+// Makes sheets and surveys for the tests, and picks out parts of their answers. It isn't a .tests
+// file, so that the scripts in test/ can import it too.
+import traptally { Comparison, Estimate, Richness, Sheet, Survey, Transcript }
 
 pub type UpTo999 = Int where 0 <= it <= 999
 
@@ -52,6 +52,23 @@ pub fn survey_for<S: Sheet>(sheets: [Transcript]) -> Survey {
 
 pub fn figures(estimate: Estimate) -> List<Richness> {
   [estimate.expected, estimate.spread, estimate.low, estimate.high]
+}
+
+pub fn ranking(comparison: Comparison) -> List<Text> { comparison.compared.map(site => site.name) }
+
+pub fn left_out(comparison: Comparison) -> List<(Text, Int)> {
+  comparison.left_out.map(site => (site.name, site.individuals))
+}
+
+// In spring, three sites caught very different numbers, and one caught nothing.
+pub fn four_sites() -> Survey {
+  survey_of([
+    sheet("fen", "spring", [120, 60, 30, 15, 8, 4, 2, 1, 1]),
+    sheet("wood", "spring", [20, 10, 8, 5, 3, 2, 1, 1]),
+    sheet("heath", "spring", [70, 9, 1]),
+    sheet("bog", "spring", [0, 0, 0]),
+    sheet("dune", "summer", [2, 1]),
+  ])
 }
 
 // Returns each held-back sheet's number, with its problems in words.
