@@ -78,9 +78,11 @@ test "every kind of count keeps its default, and has a minimum of 0" {
   expect fields_of<EveryKind>.all(field => field.minimum == 0)
 }
 
+type Tally = distinct Size
+type Caught = Size where it >= 1
 data Lone<C> { ants: C }
 
-test "no wide integer type is a maximum in itself" {
+test "no wide integer type is a maximum in itself, even beneath another type" {
   refusal = each(
     refusal_of<Lone<Int>>(),
     refusal_of<Lone<u64>>(),
@@ -88,8 +90,18 @@ test "no wide integer type is a maximum in itself" {
     refusal_of<Lone<Size>>(),
     refusal_of<Lone<SafeInt>>(),
     refusal_of<Lone<WideInt>>(),
+    refusal_of<Lone<Tally>>(),
+    refusal_of<Lone<Caught>>(),
   )
   expect refusal == "Lone.ants doesn't declare the most that its box can hold."
+}
+
+data Sized { ants: Size where it <= 99, bees: SafeInt, moths: Caught = 2 }
+  where bees < 9, moths <= 5
+
+test "a Size or a SafeInt can be given a maximum" {
+  expect limits_of<Sized>() == [("ants", 0, 99), ("bees", 0, 8), ("moths", 1, 5)]
+  expect fields_of<Sized>[2].default == 2
 }
 
 data Open { ants: u8, bees: u8 } where 2 < ants < 9, 9 > bees, 2 <= bees
@@ -149,36 +161,9 @@ test "a narrowing that can't be read is refused" {
 }
 
 data NoMaximum { ants: TwoDigits, bees: Int } where bees >= 0
-data Wide { ants: u64 }
 
 test "a count with no maximum is refused" {
   expect refusal_of<NoMaximum>() == "NoMaximum.bees doesn't declare the most that its box can hold."
-  expect refusal_of<Wide>() == "Wide.ants doesn't declare the most that its box can hold."
-}
-
-type Tally = distinct Size
-type Caught = Size where it >= 1
-data OfSize { ants: Size }
-data OfSafeInt { ants: SafeInt }
-data OfTally { ants: Tally }
-data OfCaught { ants: Caught }
-
-test "the bound of a Size or a SafeInt isn't a box's maximum" {
-  refusal = each(
-    refusal_of<OfSize>(),
-    refusal_of<OfSafeInt>(),
-    refusal_of<OfTally>(),
-    refusal_of<OfCaught>(),
-  )
-  expect refusal.ends_with(".ants doesn't declare the most that its box can hold.")
-}
-
-data Sized { ants: Size where it <= 99, bees: SafeInt, moths: Caught = 2 }
-  where bees < 9, moths <= 5
-
-test "a Size or a SafeInt can be given a maximum" {
-  expect limits_of<Sized>() == [("ants", 0, 99), ("bees", 0, 8), ("moths", 1, 5)]
-  expect fields_of<Sized>[2].default == 2
 }
 
 data Crossed { ants: u8 } where ants >= 9, ants <= 3
