@@ -31,7 +31,7 @@ fn main() {
   }
 }
 ```
-```
+```text
 week 19: carabus is 488, over its maximum of 99
 fen, spring: [0.000000, 1.000000, 1.666667, 2.000000]
 ```
@@ -107,7 +107,7 @@ fn main() {
   }
 }
 ```
-```
+```text
 At 25 individuals:
 fen: 3.932449 species, 3.432449 to 4.000000
   clearly richer than wood
@@ -194,7 +194,7 @@ fn main() {
   }
 }
 ```
-```
+```text
 Fen was renamed on 2 sheets
 FEN wasn't renamed: no sheet has the site "FEN"
 fen, spring: 63 individuals on sheets [0, 1]
@@ -266,7 +266,7 @@ fn main() {
   }
 }
 ```
-```
+```text
 1 species in 5 individuals
 ```
 Without the `skip`, a sheet with week 18 and carabus 5 would give 2 species in 23 individuals.

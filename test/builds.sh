@@ -2,13 +2,7 @@
 # Adds the package to an empty project, and checks which programs build there. A faulty sheet type
 # is refused during its user's build, which no test inside the package can see.
 set -eu
-
-package=$PWD
-project=$(mktemp -d)
-trap 'rm -rf "$project"' EXIT
-cd "$project"
-cp "$package/package.stet" .
-stet add "$package" field/traptally >log 2>&1 || { cat log; exit 1; }
+. test/support/empty_project.sh
 
 fail() {
   echo "$1"
@@ -53,28 +47,33 @@ refuses() {
   is_refused "$2"
 }
 
-# Prints the README's code block number $1.
-readme_block() { awk -v n="$1" '/^```/ { fence++; next } fence == 2 * n - 1' "$package/README.md"; }
+# Prints the code in the language $2 that's under README.md's heading $1, and above the next one.
+readme_code() {
+  awk -v heading="$1" -v language="$2" '
+    /^```/ { is_wanted = is_under && $0 == "```" language; next }
+    /^#+ / { sub(/^#+ /, ""); is_under = $0 == heading }
+    is_wanted' "$package/README.md"
+}
 
-readme_block 1 >main.stet
-prints "$(readme_block 2)"
+# Expects the program under README.md's heading $1 to print the text that's shown there.
+runs_as_shown() {
+  readme_code "$1" stet >main.stet
+  [ -s main.stet ] || fail "README.md has no example under \"$1\"."
+  prints "$(readme_code "$1" text)"
+}
 
-readme_block 3 >main.stet
-prints "$(readme_block 4)"
+runs_as_shown traptally
+runs_as_shown "Comparing sites"
+runs_as_shown "Renaming a site"
+runs_as_shown "Headings that are numbers"
 
-readme_block 5 >main.stet
-prints "$(readme_block 6)"
-
-readme_block 7 | show_limits Malaise
+readme_code "Declaring a sheet" stet | show_limits Malaise
 prints "syrphus 0 to 199
 bombus 0 to 40"
 
-readme_block 7 | show_limits SmallMalaise
+readme_code "Declaring a sheet" stet | show_limits SmallMalaise
 prints "syrphus 0 to 7
 bombus 0 to 40"
-
-readme_block 8 >main.stet
-prints "$(readme_block 9)"
 
 no_maximum="Pitfall.carabus doesn't declare the most that its box can hold."
 refuses 'data Pitfall { carabus: Int }' "$no_maximum"

@@ -2,13 +2,7 @@
 # Compares 1,000 sites of 200 species at 1,000 individuals, with 100,000 sheets held back. It's a
 # shell script so that it can write out the sheet type's 200 fields.
 set -eu
-
-package=$PWD
-project=$(mktemp -d)
-trap 'rm -rf "$project"' EXIT
-cd "$project"
-cp "$package/package.stet" .
-stet add "$package" field/traptally >log 2>&1 || { cat log; exit 1; }
+. test/support/empty_project.sh
 
 cat >main.stet <<END
 import field/traptally { Survey, Transcript }
