@@ -95,6 +95,14 @@ refuses 'data Pitfall { carabus: u8 } where carabus >= 9, carabus <= 3' \
 refuses 'type Pitfall = (u8, u8)' "A sheet's fields need names"
 refuses 'data Pitfall { collector: Text = "", carabus: u8 }' "A sheet's fields are counts."
 
+# A condition has to be readable even if it's only about a skipped field.
+show_limits Malaise <<'END'
+import field/traptally { Sheet }
+data Malaise { collector: Text = "ann", syrphus: u8 } where collector != ""
+Malaise is Sheet { may read, build; skip collector }
+END
+is_refused 'No limit can be read from `collector != ""` on Malaise.'
+
 # The rules are proved of a survey's own methods, so there mustn't be another way to change one.
 for change in 'survey.held_back.clear()' 'survey.samples.clear()' 'survey.fields.clear()'; do
   cat >main.stet <<END

@@ -18,10 +18,25 @@ pub data TenSpecies {
   s9: UpTo999 = 0,
 }
 
-// A protocol whose one box can fill a sample to its limit on individuals.
+// One box this wide can fill a sample to its limit on individuals.
 pub data OneVastBox { s0: Int } where s0 <= 1_000_000_000_000
 
-// A sheet for TenSpecies or OneVastBox. `first` has the counts of its first species, in order.
+pub type Vast = Int where 0 <= it <= 1_000_000_000_000
+
+pub data TenVastBoxes {
+  s0: Vast = 0,
+  s1: Vast = 0,
+  s2: Vast = 0,
+  s3: Vast = 0,
+  s4: Vast = 0,
+  s5: Vast = 0,
+  s6: Vast = 0,
+  s7: Vast = 0,
+  s8: Vast = 0,
+  s9: Vast = 0,
+}
+
+// A sheet for one of the protocols above. `first` has the counts of its first species, in order.
 pub fn sheet(site: Str, season: Str, first: [Int], label: Str = "w1") -> Transcript {
   written_sheet(List.filled_by(first.size, at => ("s{at}", first[at])), label, site, season)
 }

@@ -1,7 +1,7 @@
 // Reads the order of a comparison's sites, and which are clearly richer, as another program would.
 import random
 import traptally { Comparison, Survey }
-import ./helpers { figures, four_sites, ranking, sheet, survey_of }
+import ./helpers { UpTo999, figures, four_sites, left_out, ranking, sheet, survey_for, survey_of }
 
 fn even_sites() -> Survey {
   survey_of([
@@ -62,6 +62,31 @@ test "a site with no spread isn't clearly richer for two more species" {
   expect poorer(spring) == [("fen", ["heath"]), ("wood", []), ("heath", [])]
   expect spring.compared.map(site => figures(site.estimate))
     == [[6, 0, 5.5, 6.5], [4, 0, 3.5, 4.5], [3, 0, 2.5, 3.5]]
+}
+
+data ThreeSpecies { s0: UpTo999 = 0, s1: UpTo999 = 0, s2: UpTo999 = 0 }
+
+test "no site is clearly richer in a protocol of three species" {
+  sheets = [sheet("fen", "spring", [10, 10, 10]), sheet("wood", "spring", [30])]
+  spring = survey_for<ThreeSpecies>(sheets).compare("spring", 30)
+  expect poorer(spring) == [("fen", []), ("wood", [])]
+  expect spring.compared.map(site => figures(site.estimate)) == [[3, 0, 2.5, 3], [1, 0, 1, 1.5]]
+}
+
+test "no site is clearly richer at an n of 3, which one tiny catch can set" {
+  survey = survey_of([
+    sheet("fen", "spring", List.filled(10, 10)),
+    sheet("wood", "spring", [100]),
+    sheet("ditch", "spring", [2, 1]),
+  ])
+
+  at_3 = survey.compare("spring")
+  expect at_3.n == 3 and poorer(at_3) == [("fen", []), ("ditch", []), ("wood", [])]
+  expect figures(at_3.compared[0].estimate) == [2.734694, 0, 2.234694, 3]
+
+  at_4 = survey.compare("spring", 4)
+  expect left_out(at_4) == [("ditch", 3)] and poorer(at_4) == [("fen", ["wood"]), ("wood", [])]
+  expect figures(at_4.compared[0].estimate) == [3.483695, 0, 2.983695, 3.983695]
 }
 
 // Draws from a community of ten species, in which each is half as common as the last.

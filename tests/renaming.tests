@@ -1,6 +1,6 @@
 // Renames sites, as another program would.
 import traptally { RefusedRename, Survey }
-import ./helpers { OneVastBox, sheet, survey_of }
+import ./helpers { OneVastBox, TenVastBoxes, left_out, ranking, sheet, survey_for, survey_of }
 
 // Returns each sample's site and season, with its totals up to the last that isn't 0, and its
 // sheets.
@@ -93,6 +93,16 @@ test "a merged sample is listed by its first sheet, whichever name is kept" {
   expect sample_rows(survey) == [(new_name, "spring", [1, 3], [0, 2]), ("wood", "spring", [2], [1])]
 }
 
+test "renaming back doesn't undo a merge" {
+  var survey = survey_of([sheet("wood", "spring", [20]), sheet("Fen", "spring", [2, 1], "w2")])
+  expect survey.rename_site("Fen", "wood") == 1
+  expect survey.rename_site("wood", "Fen") == 2
+  expect sample_rows(survey) == [("Fen", "spring", [22, 1], [0, 1])]
+
+  spring = survey.compare("spring")
+  expect ranking(spring) == ["Fen"] and left_out(spring) == []
+}
+
 test "held-back sheets keep their places, and the missing ones follow from both names" {
   var survey = survey_of([
     sheet("Fen", "spring", [1000], "w5"),
@@ -153,4 +163,18 @@ test "a rename can fill a sample to its limit on individuals, and no further" {
   expect survey.sample("fen", "spring")?.totals == [1_000_000_000_000]
   expect refusal(survey, "FEN", "fen")
     == "the two sites together would have over 1000000000000 individuals in spring"
+}
+
+test "a refusal is about the first of the old name's samples that can't be merged" {
+  survey = survey_for<TenVastBoxes>([
+    sheet("Fen", "spring", [1_000_000_000_000]),
+    sheet("Fen", "summer", [1]),
+    sheet("fen", "summer", [1]),
+    sheet("fen", "spring", [1], "w2"),
+  ])
+
+  expect refusal(survey, "Fen", "fen")
+    == "the two sites together would have over 1000000000000 individuals in spring"
+  expect refusal(survey, "fen", "Fen")
+    == `both sites have an aggregated sheet labeled "w1" in summer`
 }

@@ -1,6 +1,9 @@
 // Reads a comparison's missing and doubtful sheets, as another program would.
 import traptally { Comparison, Survey }
-import ./helpers { left_out, ranking, sheet, survey_of }
+import ./helpers {
+  TenVastBoxes, figures, held_back_in_words, left_out, ranking, sheet, survey_for, survey_of,
+  written_sheet,
+}
 
 fn with_slips() -> Survey {
   survey_of([
@@ -89,4 +92,42 @@ test "doubtful sheets are listed once, in the order of the later sheets, even at
   expect left_out(spring) == [("fen", 15)]
   expect warnings(spring) == [("wood", 20, [], []), ("fen", 15, ["w3"], ["w1", "w2"])]
   expect warnings(survey.compare("summer")) == [("fen", 4, [], [])]
+}
+
+test "a sheet with a mistyped season is left out of the right one, with no warning" {
+  survey = survey_of([sheet("fen", "spring", [60]), sheet("fen", "Spring", [5, 5, 5], "w2")])
+  spring = survey.compare("spring")
+  expect warnings(spring) == [("fen", 60, [], [])] and spring.compared[0].observed_species == 1
+
+  mistyped = survey.compare("Spring")
+  expect warnings(mistyped) == [("fen", 15, [], [])] and mistyped.compared[0].observed_species == 3
+}
+
+test "a sheet with no counts uses up its label, and one with only zeros can be missing" {
+  survey = survey_of([
+    sheet("fen", "spring", []),
+    sheet("fen", "spring", [5, 3]),
+    written_sheet([("s0", 0), ("zz", 0)], "w2"),
+  ])
+
+  expect survey.sample("fen", "spring")?.sheets == [0]
+  expect held_back_in_words(survey)
+    == [(1, ["it repeats sheet 0"]), (2, ["zz isn't a field of this protocol"])]
+
+  spring = survey.compare("spring")
+  expect spring.n is none and left_out(spring) == [("fen", 0)]
+  expect warnings(spring) == [("fen", 0, ["w2"], ["w1"])]
+}
+
+test "a sheet that's held back for the limit on individuals is missing" {
+  survey = survey_for<TenVastBoxes>([
+    sheet("fen", "spring", [1_000_000_000_000]),
+    sheet("fen", "spring", [1], "w2"),
+  ])
+
+  expect survey.held_back.map(held => held.problems) == [[:too_many_individuals(1_000_000_000_000)]]
+
+  spring = survey.compare("spring", 2)
+  expect warnings(spring) == [("fen", 1_000_000_000_000, ["w2"], [])]
+  expect figures(spring.compared[0].estimate) == [1, 0, 1, 1.5]
 }
