@@ -1,0 +1,181 @@
+// Finds the missing and doubtful sheets at each of a season's sites.
+part of survey
+
+// The labels at one site whose held-back sheets a comparison warns of.
+data Warnings { missing: Set<Text> = Set(), doubtful: Set<Text> = Set() }
+
+// Returns the warnings for each of a season's sites. That includes a site with none, and one that
+// has no sample because its sheets were all held back.
+fn warnings_by_site(survey: Survey, season: Str) -> Map<Text, Warnings> {
+  claim never panics
+  claim every name: Text { result.has(name) == has_sheet(survey, name, season) }
+  claim every name, warnings in result {
+    every label: Text {
+      warnings.missing.has(label) == is_missing(survey, name, season, label)
+        and warnings.doubtful.has(label) == is_doubtful(survey, name, season, label)
+    }
+  }
+
+  var sites = Map<Text, Warnings>()
+  for place, _ in survey.samples {
+    invariant every name: Text {
+      sites.has(name) == (survey.samples.has((name, season)) and not _rest.has((name, season)))
+    }
+
+    invariant every _, warnings in sites {
+      warnings.missing.is_empty() and warnings.doubtful.is_empty()
+    }
+
+    if place.1 == season { sites[place.0] = Warnings {} }
+  }
+
+  for at, held in survey.held_back {
+    invariant every name: Text {
+      sites.has(name)
+        == (survey.samples.has((name, season)) or has_site(survey.held_back[..at], name, season))
+    }
+
+    invariant every name, warnings in sites {
+      every label: Text {
+        warnings.missing.has(label)
+          == (not is_aggregated(survey, name, season, label)
+            and has_label(survey.held_back[..at], name, season, label))
+      }
+    }
+
+    invariant every name, warnings in sites {
+      every label: Text {
+        warnings.doubtful.has(label)
+          == (number_of(survey.samples.get((name, season)), label) is some(aggregated)
+            and has_label_after(aggregated, survey.held_back[..at], name, season, label))
+      }
+    }
+
+    sheet = held.sheet
+    if sheet.season != season { continue }
+    edit warnings = sites.get_or_insert(sheet.site, Warnings {})
+
+    // This goes by the numbers and not by the sheet's problems, which a rename doesn't update.
+    match survey.sample(sheet.site, season)?.labels.get(sheet.label) {
+      none => warnings.missing.add(sheet.label)
+      some(aggregated) if aggregated < held.number => warnings.doubtful.add(sheet.label)
+      some(_) => {}  // The later sheet is taken as its corrected copy.
+    }
+  }
+
+  sites
+}
+
+// The claims are written in terms of these definitions.
+
+spec fn has_site(held_back: [HeldBack], site: Str, season: Str) -> Bool {
+  any held in held_back { held.sheet.site == site and held.sheet.season == season }
+}
+
+spec fn has_label(held_back: [HeldBack], site: Str, season: Str, label: Str) -> Bool {
+  any held in held_back {
+    held.sheet.site == site and held.sheet.season == season and held.sheet.label == label
+  }
+}
+
+spec fn has_label_after(
+  number: Int,
+  held_back: [HeldBack],
+  site: Str,
+  season: Str,
+  label: Str,
+) -> Bool {
+  any held in held_back {
+    held.sheet.site == site
+      and held.sheet.season == season
+      and held.sheet.label == label
+      and held.number > number
+  }
+}
+
+spec fn has_sheet(survey: Survey, site: Str, season: Str) -> Bool {
+  survey.samples.has((site, season)) or has_site(survey.held_back, site, season)
+}
+
+spec fn is_aggregated(survey: Survey, site: Str, season: Str, label: Str) -> Bool {
+  survey.samples.get((site, season)) is some(sample) and sample.labels.has(label)
+}
+
+spec fn is_missing(survey: Survey, site: Str, season: Str, label: Str) -> Bool {
+  not is_aggregated(survey, site, season, label)
+    and has_label(survey.held_back, site, season, label)
+}
+
+spec fn lists_missing(labels: [Text], survey: Survey, site: Str, season: Str) -> Bool {
+  every label: Text { labels.has(label) == is_missing(survey, site, season, label) }
+}
+
+spec fn is_doubtful(survey: Survey, site: Str, season: Str, label: Str) -> Bool {
+  number_of(survey.samples.get((site, season)), label) is some(aggregated)
+    and has_label_after(aggregated, survey.held_back, site, season, label)
+}
+
+spec fn lists_doubtful(labels: [Text], survey: Survey, site: Str, season: Str) -> Bool {
+  every label: Text {
+    labels.has(label) == is_doubtful(survey, site, season, label)
+  }
+}
+
+spec fn is_corrected(survey: Survey, held: HeldBack) -> Bool {
+  survey.samples.get((held.sheet.site, held.sheet.season)) is some(sample)
+    and sample.labels.get(held.sheet.label) is some(aggregated)
+    and aggregated > held.number
+}
+
+// The sheet's site lists its label as missing or as doubtful, and not as both.
+spec fn warns_once(comparison: Comparison, sheet: Transcript) -> Bool {
+  (any site in comparison.compared {
+    site.name == sheet.site
+      and site.missing_sheets.has(sheet.label) != site.doubtful_sheets.has(sheet.label)
+  })
+    or any site in comparison.left_out {
+      site.name == sheet.site
+        and site.missing_sheets.has(sheet.label) != site.doubtful_sheets.has(sheet.label)
+    }
+}
+
+proof fn warns_of_each(comparison: Comparison, survey: Survey, season: Str) {
+  require every name: Text {
+    comparison.compared.count(site => site.name == name)
+        + comparison.left_out.count(site => site.name == name)
+      == if has_sheet(survey, name, season) { 1 } else { 0 }
+  }
+
+  require every site in comparison.compared { is_compared(site, survey, season, comparison.n) }
+  require every site in comparison.left_out { is_left_out(site, survey, season, comparison.n) }
+  claim every held in survey.held_back {
+    if held.sheet.season == season and not is_corrected(survey, held) {
+      warns_once(comparison, held.sheet)
+    }
+  }
+
+  prove every held in survey.held_back {
+    if held.sheet.season == season and not is_corrected(survey, held) {
+      warns_once(comparison, held.sheet)
+    }
+  } by {
+    is_not_also_aggregated(survey, held)
+    prove has_sheet(survey, held.sheet.site, held.sheet.season)
+    prove is_corrected(survey, held)
+      or is_missing(survey, held.sheet.site, held.sheet.season, held.sheet.label)
+        != is_doubtful(survey, held.sheet.site, held.sheet.season, held.sheet.label)
+  }
+}
+
+// No number is in two places, so an aggregated sheet is either before or after a held-back one.
+proof fn is_not_also_aggregated(survey: Survey, held: HeldBack) {
+  require any other in survey.held_back { other.number == held.number }
+  claim number_of(survey.samples.get((held.sheet.site, held.sheet.season)), held.sheet.label)
+    != held.number
+
+  prove survey.held_back.count(other => other.number == held.number) >= 1
+
+  if survey.samples.get((held.sheet.site, held.sheet.season)) is some(sample) {
+    prove not sample.labels.values().has(held.number)
+  }
+}
