@@ -1,6 +1,6 @@
 // Takes in one protocol's sheets, and either aggregates each one or holds it back.
-part comparison/answer, comparison/compare, comparison/ranking, comparison/warnings
-part renaming
+part comparison/answer, comparison/compare, comparison/entries, comparison/ranking
+part comparison/warnings, renaming
 
 import ./protocol { Field, Sheet, fields_of, has_distinct_names }
 import ./rarefaction { max_individuals }

@@ -10,19 +10,8 @@ pub fn Survey.compare(self, season: Str, n: Int? = none) -> Comparison fails Inv
     if n is none { is_smallest_catch(result.n, self, season) } else { result.n == n }
   }
 
-  // Every site with a sheet in the season is listed exactly once, and no other is.
-  claim if succeeds {
-    every name: Text {
-      result.compared.count(site => site.name == name)
-          + result.left_out.count(site => site.name == name)
-        == if has_sheet(self, name, season) { 1 } else { 0 }
-    }
-  }
-
-  claim if succeeds {
-    (every site in result.compared { is_compared(site, self, season, result.n) })
-      and every site in result.left_out { is_left_out(site, self, season, result.n) }
-  }
+  claim if succeeds { lists_each_site_once(result, self, season) }
+  claim if succeeds { has_right_entries(result, self, season) }
 
   // No held-back sheet drops out in silence, unless a later one was aggregated in its place.
   claim if succeeds {
@@ -61,48 +50,12 @@ pub fn Survey.compare(self, season: Str, n: Int? = none) -> Comparison fails Inv
   if n is some(given) and given < 1 { fail InvalidEffort { n: given } }
   effort = n else smallest_catch(self, season)
 
-  var compared = List<ComparedSite>(), left_out = List<LeftOutSite>()
-  sites = warnings_by_site(self, season)
-  for name, warnings in sites {
-    invariant every other: Text {
-      compared.count(site => site.name == other) + left_out.count(site => site.name == other)
-        == if sites.has(other) and not _rest.has(other) { 1 } else { 0 }
-    }
+  var comparison = list_sites(self, season, effort)
+  comparison.left_out.sort_by(site => site.name[..])
+  comparison.compared = ranked(take comparison.compared)
 
-    invariant every site in compared { is_compared(site, self, season, effort) }
-    invariant every site in left_out { is_left_out(site, self, season, effort) }
-
-    missing_sheets = warnings.missing.keys()
-    doubtful_sheets = warnings.doubtful.keys()
-    prove every label: Text { missing_sheets.has(label) == warnings.missing.has(label) }
-    prove every label: Text { doubtful_sheets.has(label) == warnings.doubtful.has(label) }
-    prove lists_missing(missing_sheets, self, name, season)
-    prove lists_doubtful(doubtful_sheets, self, name, season)
-    found = @sample(name, season)
-    individuals = found?.individuals() else 0
-    if found is some(sample) and effort is some(size) and sample.estimate(size) is some(estimate) {
-      compared.push(ComparedSite {
-        name,
-        individuals,
-        observed_species: sample.observed_species(),
-        estimate,
-        clearly_richer_than: [],
-        missing_sheets,
-        doubtful_sheets,
-      })
-
-      prove is_compared(compared[compared.size - 1], self, season, effort)
-    } else {
-      left_out.push(LeftOutSite { name, individuals, missing_sheets, doubtful_sheets })
-      prove is_left_out(left_out[left_out.size - 1], self, season, effort)
-    }
-  }
-
-  left_out.sort_by(site => site.name[..])
-  compared = ranked(compared)
-  proof only_names_lower_ranks(compared)
-  proof only_names_distant_sites(compared, self, season, effort)
-  comparison = Comparison { n: effort, compared, left_out }
+  proof only_names_lower_ranks(comparison.compared)
+  proof only_names_distant_sites(comparison.compared, self, season, effort)
   proof warns_of_each(comparison, self, season)
   comparison
 }
@@ -125,10 +78,6 @@ fn smallest_catch(survey: Survey, season: Str) -> Int? {
 
 // The claims are written in terms of these definitions.
 
-spec fn catch_at(survey: Survey, site: Str, season: Str) -> Int {
-  if survey.samples.get((site, season)) is some(sample) { sample.totals.sum() } else { 0 }
-}
-
 spec fn is_smallest_catch(n: Int?, survey: Survey, season: Str) -> Bool {
   (every place, sample in survey.samples {
     if place.1 == season and sample.totals.sum() > 0 {
@@ -140,22 +89,4 @@ spec fn is_smallest_catch(n: Int?, survey: Survey, season: Str) -> Bool {
         place.1 == season and sample.totals.sum() == size
       }
     }
-}
-
-spec fn is_compared(site: ComparedSite, survey: Survey, season: Str, n: Int?) -> Bool {
-  survey.samples.get((site.name, season)) is some(sample)
-    and n is some(size)
-    and site.individuals == sample.totals.sum()
-    and site.individuals >= size
-    and site.observed_species == sample.totals.count(total => total > 0)
-    and is_estimate(site.estimate, sample.totals, size)
-    and lists_missing(site.missing_sheets, survey, site.name, season)
-    and lists_doubtful(site.doubtful_sheets, survey, site.name, season)
-}
-
-spec fn is_left_out(site: LeftOutSite, survey: Survey, season: Str, n: Int?) -> Bool {
-  site.individuals == catch_at(survey, site.name, season)
-    and (if n is some(size) { site.individuals < size })
-    and lists_missing(site.missing_sheets, survey, site.name, season)
-    and lists_doubtful(site.doubtful_sheets, survey, site.name, season)
 }

@@ -9,12 +9,7 @@ data Warnings { missing: Set<Text> = Set(), doubtful: Set<Text> = Set() }
 fn warnings_by_site(survey: Survey, season: Str) -> Map<Text, Warnings> {
   claim never panics
   claim every name: Text { result.has(name) == has_sheet(survey, name, season) }
-  claim every name, warnings in result {
-    every label: Text {
-      warnings.missing.has(label) == is_missing(survey, name, season, label)
-        and warnings.doubtful.has(label) == is_doubtful(survey, name, season, label)
-    }
-  }
+  claim every name, warnings in result { are_warnings_for(warnings, survey, name, season) }
 
   var sites = Map<Text, Warnings>()
   for place, _ in survey.samples {
@@ -106,6 +101,13 @@ spec fn is_missing(survey: Survey, site: Str, season: Str, label: Str) -> Bool {
     and has_label(survey.held_back, site, season, label)
 }
 
+spec fn are_warnings_for(warnings: Warnings, survey: Survey, site: Str, season: Str) -> Bool {
+  every label: Text {
+    warnings.missing.has(label) == is_missing(survey, site, season, label)
+      and warnings.doubtful.has(label) == is_doubtful(survey, site, season, label)
+  }
+}
+
 spec fn lists_missing(labels: [Text], survey: Survey, site: Str, season: Str) -> Bool {
   every label: Text { labels.has(label) == is_missing(survey, site, season, label) }
 }
@@ -140,14 +142,8 @@ spec fn warns_once(comparison: Comparison, sheet: Transcript) -> Bool {
 }
 
 proof fn warns_of_each(comparison: Comparison, survey: Survey, season: Str) {
-  require every name: Text {
-    comparison.compared.count(site => site.name == name)
-        + comparison.left_out.count(site => site.name == name)
-      == if has_sheet(survey, name, season) { 1 } else { 0 }
-  }
-
-  require every site in comparison.compared { is_compared(site, survey, season, comparison.n) }
-  require every site in comparison.left_out { is_left_out(site, survey, season, comparison.n) }
+  require lists_each_site_once(comparison, survey, season)
+  require has_right_entries(comparison, survey, season)
   claim every held in survey.held_back {
     if held.sheet.season == season and not is_corrected(survey, held) {
       warns_once(comparison, held.sheet)
