@@ -27,7 +27,7 @@ pub fn Survey.rename_site(edit self, old_name: Str, new_name: Str) -> Int fails 
   claim never panics
   claim fails
     == (old_name == new_name
-      or not has_any_sheet(old self, old_name)
+      or not has_sheet_in_any_season(old self, old_name)
       or not can_rename(old @samples, old_name, new_name))
   claim if fails { identical(self, old self) }
   claim @fields == old @fields and @submitted == old @submitted
@@ -42,7 +42,7 @@ pub fn Survey.rename_site(edit self, old_name: Str, new_name: Str) -> Int fails 
   }
 
   // Nothing is left under the old name.
-  claim if succeeds { not has_any_sheet(self, old_name) }
+  claim if succeeds { not has_sheet_in_any_season(self, old_name) }
 
   // A failure doesn't undo an edit, so every refusal comes before the first change.
   if old_name == new_name { fail :same_name(old_name) }
@@ -65,10 +65,15 @@ pub fn Survey.rename_site(edit self, old_name: Str, new_name: Str) -> Int fails 
 fn count_sheets(survey: Survey, site: Str) -> Int {
   claim never panics
   claim result == sheets_at(survey, site)
-  claim (result != 0) == has_any_sheet(survey, site)
+  claim (result != 0) == has_sheet_in_any_season(survey, site)
 
   sizes =
     survey.samples.map((place, sample) => if place.0 == site { sample.sheets.size } else { 0 })
+  prove every place, _ in survey.samples { has_sheet_in_season(survey, place.0, place.1) }
+  prove every held in survey.held_back {
+    has_sheet_in_season(survey, held.sheet.site, held.sheet.season)
+  }
+
   prove sizes.sum() <= survey.samples.values().sum(sample => sample.sheets.size)
   survey.held_back.count(held => held.sheet.site == site) + sizes.sum()
 }
@@ -152,11 +157,6 @@ fn renamed_samples(
 }
 
 // The claims are written in terms of these definitions.
-
-spec fn has_any_sheet(survey: Survey, site: Str) -> Bool {
-  (any place, _ in survey.samples { place.0 == site })
-    or any held in survey.held_back { held.sheet.site == site }
-}
 
 spec fn sheets_at(survey: Survey, site: Str) -> Int {
   survey.held_back.count(held => held.sheet.site == site)

@@ -65,7 +65,7 @@ pub fn Survey.sample(self, site: Str, season: Str) -> read Sample? { @samples.ge
 pub fn Survey.submit(edit self, take sheet: Transcript) -> Outcome {
   spec place = (old sheet.site, old sheet.season)
   spec before = (old @samples).get(place)
-  spec original = number_of(before, old sheet.label)
+  spec original = aggregated_number(old self, place.0, place.1, old sheet.label)
 
   claim @fields == old @fields and @submitted == old @submitted + 1
   claim (result == :aggregated)
@@ -95,7 +95,11 @@ pub fn Survey.submit(edit self, take sheet: Transcript) -> Outcome {
       and is_added(before, after, old @submitted, @fields, old sheet.counts)
       and every label: Text {
         after.labels.get(label)
-          == if label == old sheet.label { old @submitted } else { number_of(before, label) }
+          == if label == old sheet.label {
+            old @submitted
+          } else {
+            aggregated_number(old self, place.0, place.1, label)
+          }
       }
   }
 
@@ -138,8 +142,22 @@ fn stays_in_limit(so_far: Int, counts: [Int]) -> Bool {
 
 // The claims are written in terms of these definitions.
 
-spec fn number_of(sample: Sample?, label: Str) -> Int? {
-  if sample is some(found) { found.labels.get(label) } else { none }
+// The number of the aggregated sheet with this site, season and label, if there is one.
+spec fn aggregated_number(survey: Survey, site: Str, season: Str, label: Str) -> Int? {
+  if survey.samples.get((site, season)) is some(sample) { sample.labels.get(label) } else { none }
+}
+
+spec fn has_held_back_sheet(held_back: [HeldBack], site: Str, season: Str) -> Bool {
+  any held in held_back { held.sheet.site == site and held.sheet.season == season }
+}
+
+// The sheet may be aggregated or held back.
+spec fn has_sheet_in_season(survey: Survey, site: Str, season: Str) -> Bool {
+  survey.samples.has((site, season)) or has_held_back_sheet(survey.held_back, site, season)
+}
+
+spec fn has_sheet_in_any_season(survey: Survey, site: Str) -> Bool {
+  any season: Text { has_sheet_in_season(survey, site, season) }
 }
 
 spec fn has_room(sample: Sample?, fields: [Field], counts: [(Text, Int)]) -> Bool {

@@ -62,7 +62,7 @@ fn entry_for(survey: Survey, name: Str, season: Str, n: Int?, warnings: Warnings
 // Every site with a sheet in the season is listed exactly once, and no other is.
 spec fn lists_each_site_once(comparison: Comparison, survey: Survey, season: Str) -> Bool {
   every name: Text {
-    times_listed(comparison, name) == if has_sheet(survey, name, season) { 1 } else { 0 }
+    times_listed(comparison, name) == if has_sheet_in_season(survey, name, season) { 1 } else { 0 }
   }
 }
 

@@ -8,7 +8,10 @@ data Warnings { missing: Set<Text> = Set(), doubtful: Set<Text> = Set() }
 // has no sample because its sheets were all held back.
 fn warnings_by_site(survey: Survey, season: Str) -> Map<Text, Warnings> {
   claim never panics
-  claim every name: Text { result.has(name) == has_sheet(survey, name, season) }
+  claim every name: Text {
+    result.has(name) == has_sheet_in_season(survey, name, season)
+  }
+
   claim every name, warnings in result { are_warnings_for(warnings, survey, name, season) }
 
   var sites = Map<Text, Warnings>()
@@ -27,22 +30,23 @@ fn warnings_by_site(survey: Survey, season: Str) -> Map<Text, Warnings> {
   for at, held in survey.held_back {
     invariant every name: Text {
       sites.has(name)
-        == (survey.samples.has((name, season)) or has_site(survey.held_back[..at], name, season))
+        == (survey.samples.has((name, season))
+          or has_held_back_sheet(survey.held_back[..at], name, season))
     }
 
     invariant every name, warnings in sites {
       every label: Text {
         warnings.missing.has(label)
-          == (not is_aggregated(survey, name, season, label)
-            and has_label(survey.held_back[..at], name, season, label))
+          == (aggregated_number(survey, name, season, label) is none
+            and calls_for_warning(survey, survey.held_back[..at], name, season, label))
       }
     }
 
     invariant every name, warnings in sites {
       every label: Text {
         warnings.doubtful.has(label)
-          == (number_of(survey.samples.get((name, season)), label) is some(aggregated)
-            and has_label_after(aggregated, survey.held_back[..at], name, season, label))
+          == (aggregated_number(survey, name, season, label) is not none
+            and calls_for_warning(survey, survey.held_back[..at], name, season, label))
       }
     }
 
@@ -63,18 +67,10 @@ fn warnings_by_site(survey: Survey, season: Str) -> Map<Text, Warnings> {
 
 // The claims are written in terms of these definitions.
 
-spec fn has_site(held_back: [HeldBack], site: Str, season: Str) -> Bool {
-  any held in held_back { held.sheet.site == site and held.sheet.season == season }
-}
-
-spec fn has_label(held_back: [HeldBack], site: Str, season: Str, label: Str) -> Bool {
-  any held in held_back {
-    held.sheet.site == site and held.sheet.season == season and held.sheet.label == label
-  }
-}
-
-spec fn has_label_after(
-  number: Int,
+// A label's held-back sheets call for a warning if one of them came after its aggregated sheet, or
+// if it has none. `held_back` is the part of the survey's list to look in.
+spec fn calls_for_warning(
+  survey: Survey,
   held_back: [HeldBack],
   site: Str,
   season: Str,
@@ -84,21 +80,18 @@ spec fn has_label_after(
     held.sheet.site == site
       and held.sheet.season == season
       and held.sheet.label == label
-      and held.number > number
+      and if aggregated_number(survey, site, season, label) is some(number) { held.number > number }
   }
 }
 
-spec fn has_sheet(survey: Survey, site: Str, season: Str) -> Bool {
-  survey.samples.has((site, season)) or has_site(survey.held_back, site, season)
-}
-
-spec fn is_aggregated(survey: Survey, site: Str, season: Str, label: Str) -> Bool {
-  survey.samples.get((site, season)) is some(sample) and sample.labels.has(label)
-}
-
 spec fn is_missing(survey: Survey, site: Str, season: Str, label: Str) -> Bool {
-  not is_aggregated(survey, site, season, label)
-    and has_label(survey.held_back, site, season, label)
+  aggregated_number(survey, site, season, label) is none
+    and calls_for_warning(survey, survey.held_back, site, season, label)
+}
+
+spec fn is_doubtful(survey: Survey, site: Str, season: Str, label: Str) -> Bool {
+  aggregated_number(survey, site, season, label) is not none
+    and calls_for_warning(survey, survey.held_back, site, season, label)
 }
 
 spec fn are_warnings_for(warnings: Warnings, survey: Survey, site: Str, season: Str) -> Bool {
@@ -112,21 +105,16 @@ spec fn lists_missing(labels: [Text], survey: Survey, site: Str, season: Str) ->
   every label: Text { labels.has(label) == is_missing(survey, site, season, label) }
 }
 
-spec fn is_doubtful(survey: Survey, site: Str, season: Str, label: Str) -> Bool {
-  number_of(survey.samples.get((site, season)), label) is some(aggregated)
-    and has_label_after(aggregated, survey.held_back, site, season, label)
-}
-
 spec fn lists_doubtful(labels: [Text], survey: Survey, site: Str, season: Str) -> Bool {
   every label: Text {
     labels.has(label) == is_doubtful(survey, site, season, label)
   }
 }
 
+// A later sheet was aggregated under the same site, season and label.
 spec fn is_corrected(survey: Survey, held: HeldBack) -> Bool {
-  survey.samples.get((held.sheet.site, held.sheet.season)) is some(sample)
-    and sample.labels.get(held.sheet.label) is some(aggregated)
-    and aggregated > held.number
+  aggregated_number(survey, held.sheet.site, held.sheet.season, held.sheet.label) is some(number)
+    and number > held.number
 }
 
 // The sheet's site lists its label as missing or as doubtful, and not as both.
@@ -156,7 +144,7 @@ proof fn warns_of_each(comparison: Comparison, survey: Survey, season: Str) {
     }
   } by {
     is_not_also_aggregated(survey, held)
-    prove has_sheet(survey, held.sheet.site, held.sheet.season)
+    prove has_sheet_in_season(survey, held.sheet.site, held.sheet.season)
     prove is_corrected(survey, held)
       or is_missing(survey, held.sheet.site, held.sheet.season, held.sheet.label)
         != is_doubtful(survey, held.sheet.site, held.sheet.season, held.sheet.label)
@@ -166,7 +154,7 @@ proof fn warns_of_each(comparison: Comparison, survey: Survey, season: Str) {
 // No number is in two places, so an aggregated sheet is either before or after a held-back one.
 proof fn is_not_also_aggregated(survey: Survey, held: HeldBack) {
   require any other in survey.held_back { other.number == held.number }
-  claim number_of(survey.samples.get((held.sheet.site, held.sheet.season)), held.sheet.label)
+  claim aggregated_number(survey, held.sheet.site, held.sheet.season, held.sheet.label)
     != held.number
 
   prove survey.held_back.count(other => other.number == held.number) >= 1
