@@ -22,7 +22,11 @@ pub fn Survey.compare(self, season: Str, n: Int? = none) -> Comparison fails Inv
     }
   }
 
-  claim if succeeds { is_ranked(result.compared) and names_poorer(result.compared) }
+  claim if succeeds {
+    is_ranked(result.compared)
+      and every site in result.compared { lists_poorer(site, result.compared) }
+  }
+
   claim if succeeds {
     every at in 1..result.left_out.size { result.left_out[at - 1].name <= result.left_out[at].name }
   }

@@ -5,7 +5,7 @@ part of survey
 fn ranked(take sites: List<ComparedSite>) -> List<ComparedSite> {
   proved require every site in sites { has_ordered_range(site.estimate) }
   claim never panics
-  claim is_ranked(result) and names_poorer(result)
+  claim is_ranked(result) and every site in result { lists_poorer(site, result) }
   claim every name: Text {
     result.count(site => site.name == name) == (old sites).count(site => site.name == name)
   }
@@ -17,7 +17,7 @@ fn ranked(take sites: List<ComparedSite>) -> List<ComparedSite> {
   }
 
   sites.sort_by(site => (-site.estimate.expected, site.name[..]))
-  name_poorer_sites(edit sites)
+  fill_in_clearly_richer_than(edit sites)
   sites
 }
 
@@ -26,10 +26,10 @@ fn ranked(take sites: List<ComparedSite>) -> List<ComparedSite> {
 // Trying every pair would take too long. So this goes from the highest low end to the lowest, since
 // each site's poorer ones are then among those of the site before. Every pass but the first only
 // looks at as many sites as the last one named.
-fn name_poorer_sites(edit sites: List<ComparedSite>) {
+fn fill_in_clearly_richer_than(edit sites: List<ComparedSite>) {
   proved require every site in sites { has_ordered_range(site.estimate) }
   claim never panics
-  claim names_poorer(sites)
+  claim every site in sites { lists_poorer(site, sites) }
   claim has_same_figures(sites, old sites)
 
   var poorer = List.filled_by(sites.size, rank => rank)
@@ -66,15 +66,12 @@ spec fn is_clearly_richer(site: ComparedSite, other: ComparedSite) -> Bool {
   site.estimate.low.units > other.estimate.high.units + 1_000_000
 }
 
+// The site names exactly those of `sites` that it's clearly richer than.
 spec fn lists_poorer(site: ComparedSite, sites: [ComparedSite]) -> Bool {
   every name: Text {
     site.clearly_richer_than.has(name)
       == any other in sites { other.name == name and is_clearly_richer(site, other) }
   }
-}
-
-spec fn names_poorer(sites: [ComparedSite]) -> Bool {
-  every site in sites { lists_poorer(site, sites) }
 }
 
 // The sites are in the same order, and only differ in which others they name.
@@ -98,7 +95,7 @@ spec fn has_reach(estimate: Estimate, most_species: Int) -> Bool {
 }
 
 proof fn only_names_lower_ranks(sites: [ComparedSite]) {
-  require is_ranked(sites), names_poorer(sites)
+  require is_ranked(sites), every site in sites { lists_poorer(site, sites) }
   require every site in sites { has_ordered_range(site.estimate) }
   require every name: Text { sites.count(site => site.name == name) <= 1 }
   claim every rank, site in sites {
@@ -110,7 +107,8 @@ proof fn only_names_lower_ranks(sites: [ComparedSite]) {
 
 // If one range is over a species above another, the ends that face each other weren't cut off.
 proof fn only_names_distant_sites(sites: [ComparedSite], survey: Survey, season: Str, n: Int?) {
-  require names_poorer(sites), every site in sites { is_compared(site, survey, season, n) }
+  require every site in sites { lists_poorer(site, sites) }
+  require every site in sites { is_compared(site, survey, season, n) }
   require every name: Text { sites.count(site => site.name == name) <= 1 }
   require n is not some(0)
   claim every site in sites {
