@@ -1,5 +1,11 @@
 // Proves what's true of every richness curve. Nothing here is compiled.
-import ./rarefaction { found_chance, is_catch, missed_chance, richness_units }
+//
+// The lemmas follow the code's own arithmetic, so they use its `resolution`. What they conclude
+// about a curve is in promised.stet's numbers, which a wrong resolution wouldn't meet.
+import ./promised
+import ./rarefaction {
+  found_chance, is_catch, missed_chance, resolution, richness_units, rounding_step,
+}
 
 pub proof fn never_decreases(counts: [Int], n: Int) {
   require is_catch(counts), 0 <= n < counts.sum()
@@ -16,19 +22,20 @@ pub proof fn is_zero_at_zero(counts: [Int]) {
 
 pub proof fn is_one_at_one(counts: [Int]) {
   require is_catch(counts), counts.sum() > 0
-  claim richness_units(counts, 1) == 1_000_000
+  claim richness_units(counts, 1) == promised.one_species
 
   total = counts.sum()
-  sum_scaled(counts, 1_000_000_000_000, count => count, count => found_chance(total, count, 1))
+  sum_scaled(counts, resolution, count => count, count => found_chance(total, count, 1))
 }
 
 pub proof fn ends_at_observed(counts: [Int]) {
   require is_catch(counts)
-  claim richness_units(counts, counts.sum()) == counts.count(count => count > 0) * 1_000_000
+  claim richness_units(counts, counts.sum())
+    == counts.count(count => count > 0) * promised.one_species
 
   total = counts.sum()
   prove every count in counts {
-    found_chance(total, count, total) == if count > 0 { total * 1_000_000_000_000 } else { 0 }
+    found_chance(total, count, total) == if count > 0 { total * resolution } else { 0 }
   } by {
     absent_is_never_found(total, total)
   }
@@ -38,37 +45,37 @@ pub proof fn ends_at_observed(counts: [Int]) {
 
 proof fn found_at_end(counts: [Int], total: Int) {
   require every count in counts {
-    found_chance(total, count, total) == if count > 0 { total * 1_000_000_000_000 } else { 0 }
+    found_chance(total, count, total) == if count > 0 { total * resolution } else { 0 }
   }
 
   claim counts.sum(count => found_chance(total, count, total))
-    == counts.count(count => count > 0) * total * 1_000_000_000_000
+    == counts.count(count => count > 0) * total * resolution
 }
 
 pub proof fn absent_is_never_found(total: Int, n: Int) {
-  claim missed_chance(total, 0, n) == total * 1_000_000_000_000
+  claim missed_chance(total, 0, n) == total * resolution
 }
 
 // Rounding never takes a point outside the limits that a likely range is cut off at.
 pub proof fn is_within_limits(counts: [Int], n: Int) {
   require is_catch(counts), 1 <= n <= counts.sum()
-  claim 1_000_000 <= richness_units(counts, n) <= min(n, counts.size) * 1_000_000
+  claim promised.one_species
+    <= richness_units(counts, n)
+    <= min(n, counts.size) * promised.one_species
 
   total = counts.sum()
   is_at_least_one(counts, n)
-  prove every count in counts {
-    found_chance(total, count, n) <= count * n * 1_000_000_000_000
-  } by {
+  prove every count in counts { found_chance(total, count, n) <= count * n * resolution } by {
     chance_grows_slowly(total, count, n)
   }
 
-  sum_scaled(counts, n * 1_000_000_000_000, count => count, count => count * n * 1_000_000_000_000)
-  sum_bounds(counts, count => found_chance(total, count, n), 0, total * 1_000_000_000_000)
+  sum_scaled(counts, n * resolution, count => count, count => count * n * resolution)
+  sum_bounds(counts, count => found_chance(total, count, n), 0, total * resolution)
 }
 
 proof fn is_at_least_one(counts: [Int], n: Int) {
   require is_catch(counts), 1 <= n <= counts.sum()
-  claim richness_units(counts, n) >= 1_000_000
+  claim richness_units(counts, n) >= promised.one_species
 
   if n == 1 {
     is_one_at_one(counts)
@@ -81,7 +88,7 @@ proof fn is_at_least_one(counts: [Int], n: Int) {
 // No draw adds more to a species' chance than the first one does.
 proof fn chance_grows_slowly(total: Int, count: Int, n: Int) {
   require 0 <= count <= total, 0 <= n <= total
-  claim found_chance(total, count, n) <= count * n * 1_000_000_000_000
+  claim found_chance(total, count, n) <= count * n * resolution
 
   if count > 0 and n > 0 {
     chance_grows_slowly(total, count, n - 1)
@@ -95,8 +102,8 @@ proof fn chance_grows_slowly(total: Int, count: Int, n: Int) {
 }
 
 proof fn draw_adds_little(missed: Int, least: Int, count: Int, left: Int) {
-  require missed >= 0, missed >= least * 1_000_000_000_000, count > 0, least <= left, left > 0
-  claim missed * max(left - count, 0) / left >= (least - count) * 1_000_000_000_000
+  require missed >= 0, missed >= least * resolution, count > 0, least <= left, left > 0
+  claim missed * max(left - count, 0) / left >= (least - count) * resolution
 }
 
 // The number of ways to draw n individuals, one after another, from a pool.
@@ -116,12 +123,11 @@ pub spec fn is_expected_richness(units: Int, counts: [Int], n: Int) -> Bool {
   total = counts.sum()
   all = ways(total, n)
   found = counts.sum(count => ways_with(total, count, n))
-  (units - 1) * all <= found * 1_000_000 <= (units + 1) * all
+  (units - 1) * all <= found * promised.one_species <= (units + 1) * all
 }
 
-// The species' rounding errors add up, so this bound needs a limit on their number.
 pub proof fn is_accurate(counts: [Int], n: Int) {
-  require is_catch(counts), counts.size <= 500_000, 0 <= n <= counts.sum()
+  require is_catch(counts), counts.size <= promised.max_accurate_species, 0 <= n <= counts.sum()
   claim is_expected_richness(richness_units(counts, n), counts, n)
 
   total = counts.sum()
@@ -139,12 +145,12 @@ pub proof fn is_accurate(counts: [Int], n: Int) {
 }
 
 proof fn rounding_is_close(found: Int, exact: Int, all: Int, total: Int, error: Int, units: Int) {
-  require all > 0, total > 0, found >= 0, 0 <= error <= total * 500_000
-  require (found - error) * all <= total * 1_000_000_000_000 * exact <= found * all
-  require units == (found + total * 500_000) / (total * 1_000_000)
-  claim (units - 1) * all <= exact * 1_000_000 <= (units + 1) * all
+  require all > 0, total > 0, found >= 0, 0 <= error <= total * promised.max_accurate_species
+  require (found - error) * all <= total * resolution * exact <= found * all
+  require units == (found + total * (rounding_step / 2)) / (total * rounding_step)
+  claim (units - 1) * all <= exact * promised.one_species <= (units + 1) * all
 
-  unit = total * 1_000_000
+  unit = total * rounding_step
   prove (units - 1) * unit <= found - error and found <= (units + 1) * unit
 }
 
@@ -152,7 +158,7 @@ proof fn sum_is_close(counts: [Int], total: Int, n: Int) {
   require (every count in counts { 0 <= count <= total }), 0 <= n <= total
 
   spec found = counts.sum(count => found_chance(total, count, n))
-  spec exact = total * 1_000_000_000_000 * counts.sum(count => ways_with(total, count, n))
+  spec exact = total * resolution * counts.sum(count => ways_with(total, count, n))
   claim found >= 0
   claim (found - counts.size * n) * ways(total, n) <= exact <= found * ways(total, n)
 
@@ -167,14 +173,14 @@ proof fn chance_is_close(total: Int, count: Int, n: Int) {
   require 0 <= count <= total, 0 <= n <= total
 
   spec missed = missed_chance(total, count, n)
-  spec exact = total * 1_000_000_000_000 * ways(total - count, n)
+  spec exact = total * resolution * ways(total - count, n)
   claim missed * ways(total, n) <= exact <= (missed + n) * ways(total, n)
 
   if n > 0 {
     chance_is_close(total, count, n - 1)
     draw_is_close(
       missed_chance(total, count, n - 1),
-      total * 1_000_000_000_000 * ways(total - count, n - 1),
+      total * resolution * ways(total - count, n - 1),
       ways(total, n - 1),
       n - 1,
       max(total - n + 1 - count, 0),

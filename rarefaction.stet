@@ -154,9 +154,14 @@ pub spec fn found_chance(total: Int, count: Int, n: Int) -> Int {
   total * resolution - missed_chance(total, count, n)
 }
 
+// A millionth of a species, in units of 1 / resolution. `richness` works that out for itself, and
+// the claims have their own number so that a slip there would show.
+pub const rounding_step = 1_000_000
+
+// The sum of the species' chances, rounded to the nearest step.
 pub spec fn richness_units(counts: [Int], n: Int) -> Int {
   total = counts.sum()
   if total <= 0 { return 0 }
   found = counts.sum(count => found_chance(total, count, n))
-  (found + total * 500_000) / (total * 1_000_000)
+  (found + total * (rounding_step / 2)) / (total * rounding_step)
 }

@@ -1,7 +1,8 @@
 // The aggregate of the accepted sheets from one site in one season.
 import ./curve_laws { is_expected_richness }
-import ./spread { Estimate, is_estimate }
+import ./promised
 import ./rarefaction { Richness, is_catch, max_individuals, richness_units }
+import ./spread { Estimate, is_estimate }
 
 // `species` has the protocol's field names, and `totals` has how many of each were caught. `sheets`
 // has the numbers of the sheets that were added up, and `labels` finds one of those by its label.
@@ -110,23 +111,25 @@ pub fn Sample.curve(self) -> List<Richness> {
   claim result.size == total + 1 and result[0] == 0
   claim every n in 0..total { result[n] <= result[n + 1] }
   claim if total > 0 { result[1] == 1 }
-  claim result[total].units == @totals.count(count => count > 0) * 1_000_000
+  claim result[total].units == @totals.count(count => count > 0) * promised.one_species
   claim every n, point in result { point.units == richness_units(@totals, n) }
-  claim if @totals.size <= 500_000 {
+  claim if @totals.size <= promised.max_accurate_species {
     every n, point in result { is_expected_richness(point.units, @totals, n) }
   }
 
   // The same ends, by the methods that a caller would compare them with.
   claim result.size == @individuals() + 1
   claim if @individuals() > 0 { result[1] == 1 }
-  claim result[@individuals()].units == @observed_species() * 1_000_000
+  claim result[@individuals()].units == @observed_species() * promised.one_species
 
   // Nobody is told to expect more species than were caught.
-  claim every point in result { 0 <= point.units <= @observed_species() * 1_000_000 }
+  claim every point in result {
+    0 <= point.units <= @observed_species() * promised.one_species
+  }
 
   proof curve_laws.is_zero_at_zero(@totals)
   proof curve_laws.ends_at_observed(@totals)
-  prove if total > 0 { richness_units(@totals, 1) == 1_000_000 } by {
+  prove if total > 0 { richness_units(@totals, 1) == promised.one_species } by {
     curve_laws.is_one_at_one(@totals)
   }
 
@@ -135,9 +138,11 @@ pub fn Sample.curve(self) -> List<Richness> {
   }
 
   prove every n in 0..=total {
-    if @totals.size <= 500_000 { is_expected_richness(richness_units(@totals, n), @totals, n) }
+    if @totals.size <= promised.max_accurate_species {
+      is_expected_richness(richness_units(@totals, n), @totals, n)
+    }
   } by {
-    if @totals.size <= 500_000 { curve_laws.is_accurate(@totals, n) }
+    if @totals.size <= promised.max_accurate_species { curve_laws.is_accurate(@totals, n) }
   }
 
   rarefaction.curve(@totals)
@@ -150,7 +155,7 @@ pub fn Sample.expected_species(self, n: Int) -> Richness? {
   claim (result is not none) == (0 <= n <= @totals.sum())
   claim if result is some(point) { point.units == richness_units(@totals, n) }
   claim if n == @individuals() {
-    result is some(point) and point.units == @observed_species() * 1_000_000
+    result is some(point) and point.units == @observed_species() * promised.one_species
   }
 
   proof curve_laws.ends_at_observed(@totals)
@@ -172,9 +177,11 @@ pub fn Sample.estimate(self, n: Int) -> Estimate? {
 
   // Until it's cut off, a range reaches at least half a species to each side.
   claim if n > 0 and result is some(figures) {
-    figures.low.units <= max(figures.expected.units - 500_000, 1_000_000)
-      and figures.high.units
-        >= min(figures.expected.units + 500_000, min(n, @species.size) * 1_000_000)
+    figures.low.units <= max(figures.expected.units - promised.half_a_species, promised.one_species)
+      and figures.high.units >= min(
+        figures.expected.units + promised.half_a_species,
+        min(n, @species.size) * promised.one_species,
+      )
   }
 
   if not (0 <= n <= @individuals()) { return none }
@@ -185,7 +192,7 @@ pub fn Sample.estimate(self, n: Int) -> Estimate? {
 
 internal spec fn can_merge(a: Sample, b: Sample) -> Bool {
   (every label: Text { not (a.labels.has(label) and b.labels.has(label)) })
-    and a.totals.sum() + b.totals.sum() <= 1_000_000_000_000
+    and a.totals.sum() + b.totals.sum() <= promised.max_individuals
 }
 
 internal spec fn is_merged(merged: Sample, a: Sample, b: Sample) -> Bool {

@@ -1,5 +1,6 @@
 // Says how sure a point of the curve is, by the standard deviation of Colwell and others (2012).
 import ./curve_laws
+import ./promised
 import ./rarefaction {
   Richness, is_catch, max_individuals, resolution, richness_units, subsample, units_per_species,
 }
@@ -91,15 +92,15 @@ fn square_root(square: i128) -> Int {
 pub spec fn is_estimate(figures: Estimate, counts: [Int], n: Int) -> Bool {
   expected = figures.expected.units
   spread = figures.spread.units
-  reach = max(2 * spread, 500_000)
+  reach = max(2 * spread, promised.half_a_species)
   expected == richness_units(counts, n)
     and figures.low.units <= expected <= figures.high.units
     and if n == 0 {
       expected == 0 and spread == 0 and figures.low == 0 and figures.high == 0
     } else {
       spread >= 0
-        and figures.low.units == max(expected - reach, 1_000_000)
-        and figures.high.units == min(expected + reach, min(n, counts.size) * 1_000_000)
+        and figures.low.units == max(expected - reach, promised.one_species)
+        and figures.high.units == min(expected + reach, min(n, counts.size) * promised.one_species)
     }
 }
 

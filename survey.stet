@@ -2,6 +2,7 @@
 part comparison/answer, comparison/compare, comparison/entries, comparison/ranking
 part comparison/warnings, renaming
 
+import ./promised
 import ./protocol { Field, Sheet, fields_of, has_distinct_names }
 import ./rarefaction { max_individuals }
 import ./sample { Sample, can_merge, is_merged }
@@ -162,7 +163,7 @@ spec fn has_sheet_in_any_season(survey: Survey, site: Str) -> Bool {
 
 spec fn has_room(sample: Sample?, fields: [Field], counts: [(Text, Int)]) -> Bool {
   so_far = if sample is some(found) { found.totals.sum() } else { 0 }
-  so_far + fields.sum(field => written(field, counts) else 0) <= 1_000_000_000_000
+  so_far + fields.sum(field => written(field, counts) else 0) <= promised.max_individuals
 }
 
 spec fn is_added(
@@ -191,7 +192,7 @@ spec fn is_explained(held: HeldBack, fields: [Field], original: Int?) -> Bool {
   }
 
   if is_sound(fields, counts) {
-    return held.problems == [:too_many_individuals(max_individuals)]
+    return held.problems == [:too_many_individuals(promised.max_individuals)]
   }
 
   not held.problems.is_empty() and lists_own_problems(held.problems, fields, counts)

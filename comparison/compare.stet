@@ -45,7 +45,7 @@ pub fn Survey.compare(self, season: Str, n: Int? = none) -> Comparison fails Inv
     every site in result.compared {
       every other in result.compared {
         if site.clearly_richer_than.has(other.name) {
-          site.estimate.expected.units > other.estimate.expected.units + 2_000_000
+          site.estimate.expected.units > other.estimate.expected.units + 2 * promised.one_species
         }
       }
     }

@@ -63,7 +63,7 @@ spec fn is_ranked(sites: [ComparedSite]) -> Bool {
 }
 
 spec fn is_clearly_richer(site: ComparedSite, other: ComparedSite) -> Bool {
-  site.estimate.low.units > other.estimate.high.units + 1_000_000
+  site.estimate.low.units > other.estimate.high.units + promised.one_species
 }
 
 // The site names exactly those of `sites` that it's clearly richer than.
@@ -87,11 +87,13 @@ spec fn has_ordered_range(estimate: Estimate) -> Bool {
 
 spec fn has_reach(estimate: Estimate, most_species: Int) -> Bool {
   expected = estimate.expected.units
-  1_000_000 <= estimate.low.units <= max(expected - 500_000, 1_000_000)
+  promised.one_species
+      <= estimate.low.units
+      <= max(expected - promised.half_a_species, promised.one_species)
     and estimate.low <= estimate.high
-    and min(expected + 500_000, most_species * 1_000_000)
+    and min(expected + promised.half_a_species, most_species * promised.one_species)
       <= estimate.high.units
-      <= most_species * 1_000_000
+      <= most_species * promised.one_species
 }
 
 proof fn only_names_lower_ranks(sites: [ComparedSite]) {
@@ -114,7 +116,7 @@ proof fn only_names_distant_sites(sites: [ComparedSite], survey: Survey, season:
   claim every site in sites {
     every other in sites {
       if site.clearly_richer_than.has(other.name) {
-        site.estimate.expected.units > other.estimate.expected.units + 2_000_000
+        site.estimate.expected.units > other.estimate.expected.units + 2 * promised.one_species
       }
     }
   }
