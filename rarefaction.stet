@@ -46,9 +46,7 @@ pub fn expected_species(counts: [Int], n: Int) -> Richness {
   proved require is_catch(counts), 0 <= n <= counts.sum()
   claim result.units == richness_units(counts, n)
 
-  missed = missed_after(counts, n)
-  proof chances_fit(missed, counts, n)
-  richness(missed, counts.sum())
+  draw(counts, n).expected
 }
 
 // One point of the curve, with the chances that it adds up. There's a chance for each species that
@@ -62,20 +60,24 @@ pub fn subsample(counts: [Int], n: Int) -> Subsample {
   claim every chance in result.chances { 0 <= chance <= resolution }
 
   total = counts.sum()
-  missed = missed_after(counts, n)
+  drawn = draw(counts, n)
   var chances = List<Int>()
   for at, count in counts {
-    if count > 0 { chances.push(Int((certainty(total) - missed[at]) / total)) }
+    if count > 0 {
+      chances.push(Int((certainty(total) - drawn.missed[at]) / total))
+    }
   }
 
-  proof chances_fit(missed, counts, n)
-  Subsample { expected: richness(missed, total), chances }
+  Subsample { expected: drawn.expected, chances }
 }
 
-// Returns each species' chance of being absent from n individuals.
-fn missed_after(counts: [Int], n: Int) -> List<i128> {
+// One point of the curve, with each species' chance of being absent from that many individuals.
+data Draw { expected: Richness, missed: List<i128> }
+
+fn draw(counts: [Int], n: Int) -> Draw {
   proved require is_catch(counts), 0 <= n <= counts.sum()
-  claim are_chances(result, counts, n)
+  claim result.expected.units == richness_units(counts, n)
+  claim are_chances(result.missed, counts, n)
 
   total = counts.sum()
   var missed = List.filled(counts.size, certainty(total))
@@ -85,7 +87,8 @@ fn missed_after(counts: [Int], n: Int) -> List<i128> {
     draw_one(edit missed, counts, total, drawn)
   }
 
-  missed
+  proof chances_fit(missed, counts, n)
+  Draw { expected: richness(missed, total), missed }
 }
 
 fn certainty(total: Int) -> i128 { i128(total) * resolution }
