@@ -6,6 +6,7 @@ import ./spread { Estimate, is_estimate }
 
 // `species` has the protocol's field names, and `totals` has how many of each were caught. `sheets`
 // has the numbers of the sheets that were added up, and `labels` finds one of those by its label.
+// Callers read both as fields, so both are stored, though `sheets` is just the values of `labels`.
 pub type Sample {
   pub readonly species: List<Text>,
   pub readonly totals: List<Int>,
@@ -32,14 +33,8 @@ internal fn Sample.add(edit self, sheet_number: Int, label: Str, counts: [Int]) 
     @labels.get(other) == if other == label { sheet_number } else { (old @labels).get(other) }
   }
 
-  for at, count in counts {
-    invariant @totals.sum() == (old @totals).sum() + counts[..at].sum()
-
-    @totals[at] += count
-  }
-
-  @sheets.push(sheet_number)
-  @labels[label] = sheet_number
+  add_counts(edit @totals, counts)
+  @list_sheet(sheet_number, label)
 }
 
 // Adds all of another sample's sheets, and lists the sheets of both by number.
@@ -48,23 +43,52 @@ internal fn Sample.merge(edit self, take other: Sample) {
   claim never panics
   claim is_merged(self, old self, old other)
 
-  for at, count in other.totals {
-    invariant @totals.sum() == (old @totals).sum() + other.totals[..at].sum()
+  add_counts(edit @totals, other.totals)
 
-    @totals[at] += count
+  sheets = by_number(replace(edit @labels, Map()), take other.labels)
+  @sheets.clear()
+  @labels.reserve(sheets.size)
+  spec all = sheets
+  for at, (label, number) in take sheets {
+    invariant @sheets == all[..at].map(pair => pair.1)
+    invariant @labels.keys() == all[..at].map(pair => pair.0)
+
+    @list_sheet(number, label)
   }
-
-  @labels = merged_labels(replace(edit @labels, Map()), take other.labels)
-  @sheets = @labels.values()
 }
 
-// Returns the entries of both, in order of their sheets' numbers.
-fn merged_labels(take a: Map<Text, Int>, take b: Map<Text, Int>) -> Map<Text, Int> {
+fn add_counts(edit totals: List<Int>, counts: [Int]) {
+  proved require is_catch(totals), counts.size == totals.size, every count in counts { count >= 0 }
+  proved require totals.sum() + counts.sum() <= max_individuals
+  claim never panics
+  claim totals.size == counts.size and is_catch(totals)
+  claim every at, total in totals { total == (old totals)[at] + counts[at] }
+
+  for at, count in counts {
+    invariant totals.sum() == (old totals).sum() + counts[..at].sum()
+
+    totals[at] += count
+  }
+}
+
+// Puts a sheet last in both `sheets` and `labels`. Nothing else adds to either, so they stay in
+// step.
+fn Sample.list_sheet(edit self, number: Int, take label: Text) {
+  proved require not @labels.has(label)
+
+  @sheets.push(number)
+  @labels.put(label, number)
+}
+
+// Returns the labels and numbers of both samples' sheets, in order of number.
+fn by_number(take a: Map<Text, Int>, take b: Map<Text, Int>) -> List<(Text, Int)> {
   proved require every label: Text { not (a.has(label) and b.has(label)) }
-  claim result.values().is_sorted()
-  claim is_permutation(result.values(), (old a).values() + (old b).values())
+  claim result.all_distinct(pair => pair.0)
+  claim result.map(pair => pair.1).is_sorted()
+  claim is_permutation(result.map(pair => pair.1), (old a).values() + (old b).values())
+  claim every (label, number) in result { number == ((old a).get(label) else (old b).get(label)) }
   claim every label: Text {
-    result.get(label) == ((old a).get(label) else (old b).get(label))
+    ((old a).has(label) or (old b).has(label)) == any pair in result { pair.0 == label }
   }
 
   var pairs = a.into_list()
@@ -74,9 +98,7 @@ fn merged_labels(take a: Map<Text, Int>, take b: Map<Text, Int>) -> Map<Text, In
   pairs.append(more)
   prove pairs.all_distinct(pair => pair.0)
   pairs.sort_by_int(((_, number)) => number)
-  labels = Map.of(pairs, pair => pair)
-  prove labels.values() == pairs.map(pair => pair.1)
-  labels
+  pairs
 }
 
 // Returns how many of a species were caught, or none if the protocol has no such field.
