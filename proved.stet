@@ -35,18 +35,19 @@ pub fn no_sheet_counts_twice(
     or (last.site, last.season, last.label) != (first.site, first.season, first.label)
 }
 
-// No sheet drops out of its season's comparison in silence. Its site is listed, and if no sheet
-// with its label is in that site's totals, the site says that it's missing.
-pub fn sheet_is_counted_or_missing(take survey: Survey, sheet: Transcript) -> Bool {
+// Once a sheet is submitted, its site is in its season's comparison, and lists its label as missing
+// exactly if no sheet with that label is aggregated there. This ties `submit` to `compare`. It
+// doesn't show that a repeated label gets a warning, which is for the claims on `Survey.compare`.
+pub fn label_is_aggregated_or_missing(take survey: Survey, sheet: Transcript) -> Bool {
   claim result
 
   var after = take survey
   _ = after.submit(sheet)
-  is_counted =
+  is_aggregated =
     after.sample(sheet.site, sheet.season) is some(sample) and sample.labels.has(sheet.label)
   comparison = after.compare(sheet.season) catch _ { return false }
-  prove is_counted or (after.held_back.last() is some(held) and identical(held.sheet, sheet))
-  prove is_counted or any held in after.held_back {
+  prove is_aggregated or (after.held_back.last() is some(held) and identical(held.sheet, sheet))
+  prove is_aggregated or any held in after.held_back {
     held.sheet.site == sheet.site
       and held.sheet.season == sheet.season
       and held.sheet.label == sheet.label
@@ -56,18 +57,18 @@ pub fn sheet_is_counted_or_missing(take survey: Survey, sheet: Transcript) -> Bo
       + comparison.left_out.count(site => site.name == sheet.site)
     == 1
   prove every site in comparison.compared {
-    site.name != sheet.site or site.missing_sheets.has(sheet.label) != is_counted
+    site.name != sheet.site or site.missing_sheets.has(sheet.label) != is_aggregated
   }
 
   prove every site in comparison.left_out {
-    site.name != sheet.site or site.missing_sheets.has(sheet.label) != is_counted
+    site.name != sheet.site or site.missing_sheets.has(sheet.label) != is_aggregated
   }
 
   comparison.compared.any(
-    site => site.name == sheet.site and site.missing_sheets.has(sheet.label) != is_counted
+    site => site.name == sheet.site and site.missing_sheets.has(sheet.label) != is_aggregated
   )
     or comparison.left_out.any(
-      site => site.name == sheet.site and site.missing_sheets.has(sheet.label) != is_counted
+      site => site.name == sheet.site and site.missing_sheets.has(sheet.label) != is_aggregated
     )
 }
 

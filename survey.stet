@@ -51,7 +51,9 @@ pub fn Survey.of<S: Sheet>() -> Survey {
   Survey.with_fields(fields_of<S>)
 }
 
-internal fn Survey.with_fields(take fields: List<Field>) -> Survey {
+// A record's fields always have different names, but the prover can't see that for every S, so it's
+// checked here. On `Survey.of`, the `require` would be a condition for each caller to meet.
+fn Survey.with_fields(take fields: List<Field>) -> Survey {
   require has_distinct_names(fields)
   claim result.fields == old fields
   claim result.submitted == 0 and result.samples.is_empty() and result.held_back.is_empty()
