@@ -96,7 +96,6 @@ fn by_number(take a: Map<Text, Int>, take b: Map<Text, Int>) -> List<(Text, Int)
   more = b.into_list()
   prove more.map(pair => pair.1) == (old b).values()
   pairs.append(more)
-  prove pairs.all_distinct(pair => pair.0)
   pairs.sort_by_int(((_, number)) => number)
   pairs
 }

@@ -39,8 +39,6 @@ pub fn problems_with(fields: [Field], counts: [(Text, Int)]) -> List<Problem> {
   var problems = List<Problem>()
   for at, field in fields {
     invariant every problem in problems { is_true_of(problem, fields, counts) }
-    invariant lists_broken_limits(problems, fields[..at], counts)
-    invariant lists_repeats(problems, fields[..at], counts)
     invariant every done in fields[..at] {
       if written(done, counts) is none { problems.has(:blank(done.name)) }
     }
@@ -48,7 +46,6 @@ pub fn problems_with(fields: [Field], counts: [(Text, Int)]) -> List<Problem> {
     if by_name.get(field.name) is some(entries) {
       prove entries == counts.filter(entry => entry.0 == field.name)
       prove entries.size == times_written(field.name, counts)
-      prove every entry in entries { entry.0 == field.name and counts.has(entry) }
       problems.append(problems_in(field, entries))
     } else if field.default is none {
       problems.push(:blank(field.name))

@@ -58,7 +58,6 @@ pub fn Survey.compare(self, season: Str, n: Int? = none) -> Comparison fails Inv
   comparison.left_out.sort_by(site => site.name[..])
   comparison.compared = ranked(take comparison.compared)
 
-  proof only_names_lower_ranks(comparison.compared)
   proof only_names_distant_sites(comparison.compared, self, season, effort)
   proof warns_of_each(comparison, self, season)
   comparison

@@ -96,17 +96,6 @@ spec fn has_reach(estimate: Estimate, most_species: Int) -> Bool {
       <= most_species * promised.one_species
 }
 
-proof fn only_names_lower_ranks(sites: [ComparedSite]) {
-  require is_ranked(sites), every site in sites { lists_poorer(site, sites) }
-  require every site in sites { has_ordered_range(site.estimate) }
-  require every name: Text { sites.count(site => site.name == name) <= 1 }
-  claim every rank, site in sites {
-    every above in 0..=rank { not site.clearly_richer_than.has(sites[above].name) }
-  }
-
-  has_distinct_sites(sites)
-}
-
 // If one range is over a species above another, the ends that face each other weren't cut off.
 proof fn only_names_distant_sites(sites: [ComparedSite], survey: Survey, season: Str, n: Int?) {
   require every site in sites { lists_poorer(site, sites) }

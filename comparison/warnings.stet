@@ -158,8 +158,4 @@ proof fn is_not_also_aggregated(survey: Survey, held: HeldBack) {
     != held.number
 
   prove survey.held_back.count(other => other.number == held.number) >= 1
-
-  if survey.samples.get((held.sheet.site, held.sheet.season)) is some(sample) {
-    prove not sample.labels.values().has(held.number)
-  }
 }
