@@ -27,7 +27,6 @@ None.
     never both, unless a later sheet was aggregated under that site, season and label.
 
 ## Other rules
-- A season is a name that the caller gives. Seasons and species are compared exactly.
 - A sheet type stops its user's build if it's a tuple, if no count fits one of its boxes, or if it
   has an unreadable condition that's only about a skipped field, as `collector != ""` is.
 - A site and season whose sheets were all held back has no sample.

@@ -62,9 +62,7 @@ runs_as_shown() {
   prints "$(readme_code "$1" text)"
 }
 
-runs_as_shown traptally
-runs_as_shown "Comparing sites"
-runs_as_shown "Renaming a site"
+runs_as_shown "Comparing a season's sites"
 runs_as_shown "Headings that are numbers"
 
 readme_code "Declaring a sheet" stet | show_limits Malaise

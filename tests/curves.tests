@@ -1,6 +1,6 @@
 // Reads a sample's curve and its estimates, as another program would.
 import traptally { Survey }
-import ./helpers { Insects, written_sheet }
+import ./helpers { Beetles, Insects, held_back_in_words, survey_for, written_sheet }
 
 test "a curve comes from the accepted sheets alone" {
   var survey = Survey.of<Insects>()
@@ -12,6 +12,17 @@ test "a curve comes from the accepted sheets alone" {
   expect fen.curve() == [0, 1, 1.666667, 2]
   expect fen.expected_species(2) == 1.666667 and fen.expected_species(3) == 2
   expect fen.expected_species(each(-1, 4)) is none
+}
+
+test "a curve prints to six places, and a sheet that it leaves out says why" {
+  survey = survey_for<Beetles>([
+    written_sheet([("carabus", 2), ("nebria", 1)], "week 18"),
+    written_sheet([("carabus", 488), ("nebria", 25)], "week 19"),
+  ])
+
+  expect held_back_in_words(survey) == [(1, ["carabus is 488, over its maximum of 99"])]
+  expect survey.samples.map((place, sample) => "{place.0}, {place.1}: {sample.curve()}")
+    == ["fen, spring: [0.000000, 1.000000, 1.666667, 2.000000]"]
 }
 
 test "an empty trap is aggregated, and has no point at one individual" {

@@ -1,6 +1,8 @@
 // Renames sites, as another program would.
 import traptally { RefusedRename, Survey }
-import ./helpers { OneVastBox, TenVastBoxes, left_out, ranking, sheet, survey_for, survey_of }
+import ./helpers {
+  OneVastBox, TenVastBoxes, left_out, ranking, sheet, survey_for, survey_of, written_sheet,
+}
 
 // Returns each sample's site and season, with its totals up to the last that isn't 0, and its
 // sheets.
@@ -48,6 +50,21 @@ test "a mistyped site joins the right one, and no longer sets the season's n" {
   expect after.compared.map(site => site.name) == ["wood", "fen"]
   expect after.compared.map(site => site.estimate.expected) == [8, 3.440419]
   expect after.compared.map(site => site.clearly_richer_than) == [["fen"], []]
+}
+
+data OneBeetle { carabus: u8 }
+
+test "a rename counts a held-back sheet among those that it moved, but not in the sample" {
+  var survey = survey_for<OneBeetle>([
+    written_sheet([("carabus", 61)], "week 18", "fen"),
+    written_sheet([("carabus", 2)], "week 19", "Fen"),
+    written_sheet([("carabus", 488)], "week 20", "Fen"),
+  ])
+
+  expect survey.rename_site("Fen", "fen") == 2
+  expect refusal(survey, "FEN", "fen") == `no sheet has the site "FEN"`
+  expect sample_rows(survey) == [("fen", "spring", [63], [0, 1])]
+  expect survey.sample("fen", "spring")?.individuals() == 63
 }
 
 test "a later sheet with the old name starts that site afresh" {
