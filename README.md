@@ -266,7 +266,7 @@ made.
   individual when any were caught, and ends at exactly the number of species that were caught.
 - Each point is within 0.000001 of Hurlbert's formula for the expected number of species, if the
   protocol has at most 500,000 species.
-- `expected_species` and `estimate` give the curve's own point at each such n, and none at any other.
+- `expected_species` and `estimate` give the curve's own point at each such n, and none elsewhere.
 - A range always contains that point, and follows from the spread by the rule above.
 
 **Comparisons**
